@@ -1,0 +1,146 @@
+// The rules that each switch follows. A switch knows nothing but its own ports and what arrives on
+// them, and shares no clock with its neighbors.
+//
+// Whatever drives a switch calls `receive` for each message that arrives, `tick` as time passes,
+// and `send` for each port that `is_due`.
+
+pub type Id = Int where it >= 0
+pub type LinkCost = Int where 1 <= it <= 4_294_967_295
+pub type Ticks = Int where 1 <= it <= 4_294_967_295
+
+pub data Settings {
+  hello: Ticks,    // A port speaks at least this often.
+  timeout: Ticks,  // A neighbor that says nothing new for this long is taken to be gone.
+  max_age: Size,   // Word of a root is passed on at most this many times.
+}
+
+// A moment in one switch's life. The boot count survives a crash, so no stamp ever comes twice.
+pub data Stamp { boot: Size, tick: Size }
+
+pub fn Stamp.is_before(self, other: Stamp) -> Bool {
+  @boot < other.boot or (@boot == other.boot and @tick < other.tick)
+}
+
+// Which switch is root, and what it costs to get there.
+pub data Rank { root: Id, cost: Size }
+
+pub fn Rank.is_better_than(self, other: Rank) -> Bool {
+  @root < other.root or (@root == other.root and @cost < other.cost)
+}
+
+// A switch's way to its root. The root's own has no uplink, and costs nothing.
+pub data Route {
+  rank: Rank,
+  age: Size,      // How many times word of the root was passed on to get here.
+  uplink: Size?,  // The port that leads to the root.
+}
+
+// What a switch proposes for a link: "this is my rank, and you are (or aren't) my way to the root".
+pub data Proposal { rank: Rank, is_uplink: Bool }
+
+// There's one kind of message. It tells the sender's whole position, so the next one makes up for
+// any that were lost.
+pub data Message { sender: Id, sent: Stamp, age: Size, proposal: Proposal }
+
+pub data Port {
+  cost: LinkCost,
+  heard: Message? = none,  // The neighbor's newest message, until it times out.
+  heard_at: Size = 0,      // The tick at which that arrived.
+  newest: Stamp? = none,   // Its stamp, which outlasts the timeout so that repeats stay ignored.
+  said: Message? = none,   // The last message that this port sent.
+}
+
+pub type Switch {
+  pub readonly id: Id,
+  pub readonly settings: Settings,
+  pub readonly now: Stamp,
+  pub readonly route: Route,
+  pub readonly ports: List<Port>,
+}
+
+pub fn Switch.new(id: Id, settings: Settings) -> Switch {
+  Switch { id, settings, now: Stamp { boot: 0, tick: 0 }, route: route_of_root(id), ports: [] }
+}
+
+// Adds a port for a link of this cost, and returns its number.
+pub fn Switch.add_port(edit self, cost: LinkCost) -> Size {
+  @ports.push(Port { cost })
+  @ports.size - 1
+}
+
+// Forgets everything but the boot count, as a crash does.
+pub fn Switch.reboot(edit self) {
+  @now = Stamp { boot: @now.boot + 1, tick: 0 }
+  @route = route_of_root(@id)
+  for edit port in @ports { port = Port { cost: port.cost } }
+}
+
+// Takes in a message, unless it's a repeat or a newer one has overtaken it.
+pub fn Switch.receive(edit self, number: Size, message: Message) {
+  edit port = @ports[number]
+  if port.newest is some(newest) and not newest.is_before(message.sent) { return }
+  port.heard = message
+  port.heard_at = @now.tick
+  port.newest = message.sent
+}
+
+// Lets one tick pass: gives up on silent neighbors, and chooses a route from what the rest said.
+pub fn Switch.tick(edit self) {
+  @now.tick += 1
+  for edit port in @ports {
+    if @now.tick - port.heard_at > @settings.timeout { port.heard = none }
+  }
+
+  @route = best_route(@id, @ports, @settings.max_age)
+}
+
+pub fn Switch.proposal(self, number: Size) -> Proposal {
+  Proposal { rank: @route.rank, is_uplink: @route.uplink == number }
+}
+
+fn Switch.message(self, number: Size) -> Message {
+  Message { sender: @id, sent: @now, age: @route.age, proposal: @proposal(number) }
+}
+
+// A port speaks as soon as it has news, and otherwise at each hello. It speaks at most once a tick,
+// since a second message with the same stamp would be taken for a repeat.
+pub fn Switch.is_due(self, number: Size) -> Bool {
+  said = @ports[number].said else return true
+  if said.sent == @now { return false }
+  has_news = @message(number) != Message { ..said, sent: @now }
+  has_news or @now.tick - said.sent.tick >= @settings.hello
+}
+
+pub fn Switch.send(edit self, number: Size) -> Message {
+  message = @message(number)
+  @ports[number].said = message
+  message
+}
+
+fn route_of_root(id: Id) -> Route {
+  Route { rank: Rank { root: id, cost: 0 }, age: 0, uplink: none }
+}
+
+// Whether a switch may take this message as a way to the root. The limit on age is what ends word
+// of a dead root, since that can only go round in circles, getting older. The other two tests just
+// cut short the smallest circles: a cable from a switch to itself, and a way back through itself.
+fn is_usable(message: Message, id: Id, max_age: Size) -> Bool {
+  message.age < max_age and message.sender != id and not message.proposal.is_uplink
+}
+
+// Chooses the lowest root, and then the cheapest path. A tie goes to the neighbor with the lowest
+// identifier, and then to the first port.
+fn best_route(id: Id, ports: [Port], max_age: Size) -> Route {
+  var best = route_of_root(id), best_sender = id
+  for number, port in ports {
+    message = port.heard else continue
+    if not is_usable(message, id, max_age) { continue }
+    rank = Rank { root: message.proposal.rank.root, cost: message.proposal.rank.cost + port.cost }
+    if rank.is_better_than(best.rank) or (rank == best.rank and message.sender < best_sender) {
+      best = Route { rank, age: message.age + 1, uplink: number }
+      best_sender = message.sender
+    }
+  }
+
+  best
+}
