@@ -77,6 +77,12 @@ pub fn Switch.reboot(edit self) {
 
 // Takes in a message, unless it's a repeat or a newer one has overtaken it.
 pub fn Switch.receive(edit self, number: Size, message: Message) {
+  claim if (old @ports)[number].newest is some(newest) and not newest.is_before(message.sent) {
+    self == old self
+  } else {
+    @ports[number].heard == message and @ports[number].newest == message.sent
+  }
+
   edit port = @ports[number]
   if port.newest is some(newest) and not newest.is_before(message.sent) { return }
   port.heard = message
@@ -86,6 +92,16 @@ pub fn Switch.receive(edit self, number: Size, message: Message) {
 
 // Lets one tick pass: gives up on silent neighbors, and chooses a route from what the rest said.
 pub fn Switch.tick(edit self) {
+  // A message is kept for exactly as long as the timeout.
+  claim @now.tick == old @now.tick + 1 and @ports.size == old @ports.size
+  claim every number, port in old @ports {
+    is_silent = @now.tick - port.heard_at > @settings.timeout
+    @ports[number].heard == if is_silent { none } else { port.heard }
+  }
+
+  claim is_founded(@route, @id, @ports, @settings.max_age)
+  claim is_unbeaten(@route.rank, @id, @ports, @settings.max_age)
+
   @now.tick += 1
   for edit port in @ports {
     if @now.tick - port.heard_at > @settings.timeout { port.heard = none }
@@ -131,8 +147,14 @@ fn is_usable(message: Message, id: Id, max_age: Size) -> Bool {
 // Chooses the lowest root, and then the cheapest path. A tie goes to the neighbor with the lowest
 // identifier, and then to the first port.
 fn best_route(id: Id, ports: [Port], max_age: Size) -> Route {
+  claim is_founded(result, id, ports, max_age)
+  claim is_unbeaten(result.rank, id, ports, max_age)
+
   var best = route_of_root(id), best_sender = id
   for number, port in ports {
+    invariant is_founded(best, id, ports, max_age)
+    invariant is_unbeaten(best.rank, id, ports[..number], max_age)
+
     message = port.heard else continue
     if not is_usable(message, id, max_age) { continue }
     rank = Rank { root: message.proposal.rank.root, cost: message.proposal.rank.cost + port.cost }
@@ -143,4 +165,30 @@ fn best_route(id: Id, ports: [Port], max_age: Size) -> Route {
   }
 
   best
+}
+
+// A switch is its own root, or else follows word that it still holds from a neighbor. That word is
+// one older for having been passed on, and never past the limit.
+pub spec fn is_founded(route: Route, id: Id, ports: [Port], max_age: Size) -> Bool {
+  number =
+    route.uplink else return route.rank.root == id and route.rank.cost == 0 and route.age == 0
+  number < ports.size
+    and ports[number].heard is some(message)
+    and route.rank.root == message.proposal.rank.root
+    and route.rank.cost == message.proposal.rank.cost + ports[number].cost
+    and route.age == message.age + 1
+    and route.age <= max_age
+}
+
+// The switch knows of no lower root than this rank's, and of no cheaper path to the same one.
+pub spec fn is_unbeaten(rank: Rank, id: Id, ports: [Port], max_age: Size) -> Bool {
+  (rank.root, rank.cost) <= (id, 0) and every port in ports {
+    if port.heard is some(message)
+        and message.age < max_age
+        and message.sender != id
+        and not message.proposal.is_uplink {
+      offered = message.proposal.rank
+      (rank.root, rank.cost) <= (offered.root, offered.cost + port.cost)
+    }
+  }
 }
