@@ -36,14 +36,32 @@ pub data Route {
 }
 
 // What a switch proposes for a link: "this is my rank, and you are (or aren't) my way to the root".
-pub data Proposal { rank: Rank, is_uplink: Bool }
+// Whenever either of those changes, it makes a new proposal, which is named by when it was made.
+pub data Proposal { made: Stamp, rank: Rank, is_uplink: Bool }
+
+// Two proposals fit if just one end takes the link as its uplink, and that end ranks below the
+// other. So every link in use leads up to a better rank, and no switch has two ways up.
+pub fn Proposal.fits(self, other: Proposal) -> Bool {
+  if @is_uplink {
+    not other.is_uplink and other.rank.is_better_than(@rank)
+  } else {
+    other.is_uplink and @rank.is_better_than(other.rank)
+  }
+}
 
 // There's one kind of message. It tells the sender's whole position, so the next one makes up for
 // any that were lost.
-pub data Message { sender: Id, sent: Stamp, age: Size, proposal: Proposal }
+pub data Message {
+  sender: Id,
+  sent: Stamp,
+  age: Size,
+  proposal: Proposal,
+  agrees_to: Stamp?,  // Names the receiver's proposal that the sender agrees to, if any.
+}
 
 pub data Port {
   cost: LinkCost,
+  proposed: Stamp,         // When the current proposal was made.
   heard: Message? = none,  // The neighbor's newest message, until it times out.
   heard_at: Size = 0,      // The tick at which that arrived.
   newest: Stamp? = none,   // Its stamp, which outlasts the timeout so that repeats stay ignored.
@@ -64,7 +82,7 @@ pub fn Switch.new(id: Id, settings: Settings) -> Switch {
 
 // Adds a port for a link of this cost, and returns its number.
 pub fn Switch.add_port(edit self, cost: LinkCost) -> Size {
-  @ports.push(Port { cost })
+  @ports.push(Port { cost, proposed: @now })
   @ports.size - 1
 }
 
@@ -72,7 +90,7 @@ pub fn Switch.add_port(edit self, cost: LinkCost) -> Size {
 pub fn Switch.reboot(edit self) {
   @now = Stamp { boot: @now.boot + 1, tick: 0 }
   @route = route_of_root(@id)
-  for edit port in @ports { port = Port { cost: port.cost } }
+  for edit port in @ports { port = Port { cost: port.cost, proposed: @now } }
 }
 
 // Takes in a message, unless it's a repeat or a newer one has overtaken it.
@@ -91,6 +109,7 @@ pub fn Switch.receive(edit self, number: Size, message: Message) {
 }
 
 // Lets one tick pass: gives up on silent neighbors, and chooses a route from what the rest said.
+// A port whose proposal changes is blocked from this moment, as nobody has agreed to the new one.
 pub fn Switch.tick(edit self) {
   // A message is kept for exactly as long as the timeout.
   claim @now.tick == old @now.tick + 1 and @ports.size == old @ports.size
@@ -107,15 +126,45 @@ pub fn Switch.tick(edit self) {
     if @now.tick - port.heard_at > @settings.timeout { port.heard = none }
   }
 
-  @route = best_route(@id, @ports, @settings.max_age)
+  route = best_route(@id, @ports, @settings.max_age)
+  for number, edit port in @ports {
+    has_new_role = (route.uplink == number) != (@route.uplink == number)
+    if has_new_role or route.rank != @route.rank { port.proposed = @now }
+  }
+
+  @route = route
 }
 
 pub fn Switch.proposal(self, number: Size) -> Proposal {
-  Proposal { rank: @route.rank, is_uplink: @route.uplink == number }
+  Proposal { made: @ports[number].proposed, rank: @route.rank, is_uplink: @route.uplink == number }
+}
+
+// A port forwards only while its neighbor's newest message agrees to its current proposal. This is
+// worked out each time and never stored, so it can't be left on by mistake.
+pub fn Switch.is_forwarding(self, number: Size) -> Bool {
+  claim if result {
+    @ports[number].heard is some(message) and message.agrees_to == @ports[number].proposed
+  }
+
+  message = @ports[number].heard else return false
+  proposal = @proposal(number)
+  message.agrees_to == proposal.made and proposal.fits(message.proposal)
+}
+
+// The neighbor's proposal that this port agrees to, if any.
+fn Switch.agreement(self, number: Size) -> Stamp? {
+  message = try @ports[number].heard
+  if @proposal(number).fits(message.proposal) { message.proposal.made } else { none }
 }
 
 fn Switch.message(self, number: Size) -> Message {
-  Message { sender: @id, sent: @now, age: @route.age, proposal: @proposal(number) }
+  Message {
+    sender: @id,
+    sent: @now,
+    age: @route.age,
+    proposal: @proposal(number),
+    agrees_to: @agreement(number),
+  }
 }
 
 // A port speaks as soon as it has news, and otherwise at each hello. It speaks at most once a tick,

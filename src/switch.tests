@@ -12,7 +12,12 @@ fn word(sender: Id, root: Id, cost: Size, age: Size = 0, tick: Size = 1) -> Mess
     sender,
     sent: Stamp { boot: 0, tick },
     age,
-    proposal: Proposal { rank: Rank { root, cost }, is_uplink: false },
+    proposal: Proposal {
+      made: Stamp { boot: 0, tick },
+      rank: Rank { root, cost },
+      is_uplink: false,
+    },
+    agrees_to: none,
   }
 }
 
@@ -90,4 +95,69 @@ test "a reboot forgets the route, and moves on to later stamps" {
   expect before.is_before(switch.now)
   switch.tick()
   expect switch.route == route_of_root(5)
+}
+
+// Has a switch tick, and returns what it then says on its first port.
+fn speak(edit switch: Switch) -> Message {
+  switch.tick()
+  switch.send(0)
+}
+
+// Switches 2 and 3, joined by their first ports, and the agreement that 3 has just sent to 2.
+fn half_agreed() -> (Switch, Switch, Message) {
+  var upper = switch_with(2, [10, 10]), lower = switch_with(3, [10, 10])
+  lower.receive(0, speak(edit upper))
+  agreement = speak(edit lower)
+  (upper, lower, agreement)
+}
+
+test "each end forwards only once the other has agreed" {
+  var (upper, lower, agreement) = half_agreed()
+  expect not upper.is_forwarding(0) and not lower.is_forwarding(0)
+  upper.receive(0, agreement)
+  expect upper.is_forwarding(0) and not lower.is_forwarding(0)
+  lower.receive(0, speak(edit upper))
+  expect upper.is_forwarding(0) and lower.is_forwarding(0)
+}
+
+test "a new route blocks a port until the neighbor agrees again" {
+  var (upper, lower, agreement) = half_agreed()
+  upper.receive(0, agreement)
+  upper.receive(1, word(1, 1, 0))
+  proposal = speak(edit upper)
+  expect not upper.is_forwarding(0)
+  lower.receive(0, proposal)
+  upper.receive(0, speak(edit lower))
+  expect upper.is_forwarding(0)
+}
+
+test "a delayed agreement counts for nothing, even if the same is proposed again" {
+  var (upper, _, agreement) = half_agreed()
+  first = upper.proposal(0)
+  upper.receive(1, word(1, 1, 0))
+  for _ in 0..=settings.timeout { upper.tick() }
+  expect upper.proposal(0).rank == first.rank
+  upper.receive(0, agreement)
+  expect not upper.is_forwarding(0)
+}
+
+test "an agreement from before a crash counts for nothing" {
+  var (upper, _, agreement) = half_agreed()
+  upper.reboot()
+  _ = speak(edit upper)
+  upper.receive(0, agreement)
+  expect not upper.is_forwarding(0)
+}
+
+test "a port stops forwarding when its neighbor falls silent" {
+  var (upper, _, agreement) = half_agreed()
+  upper.receive(0, agreement)
+  for _ in 0..settings.timeout { upper.tick() }
+  expect upper.is_forwarding(0)
+  upper.tick()
+  expect not upper.is_forwarding(0)
+}
+
+test "a switch doesn't agree to a link that's neither end's uplink" {
+  expect after_hearing([word(9, 1, 8), word(8, 1, 7)]).message(0).agrees_to is none
 }
