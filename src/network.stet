@@ -1,0 +1,85 @@
+// Switches, the links between them, and the messages that are on their way. This has no clock and
+// no dice: its caller chooses what happens next, and may choose anything in any order.
+import ./switch { Id, LinkCost, Message, Settings, Switch }
+
+// Picks one of a link's two ends. The other is `1 - side`.
+pub type Side = Int where 0 <= it <= 1
+
+// A message in flight. The caller notes when it means to deliver it, but needn't keep to that.
+pub data Packet { message: Message, due: Int }
+
+// Where a link is plugged in, and the packets that are heading there.
+pub data End { node: Size, port: Size, inbox: List<Packet> = [] }
+
+pub data Link { ends: [End; 2], is_cut: Bool = false }
+pub data Node { switch: Switch, is_up: Bool = true }
+
+pub type Network { pub readonly nodes: List<Node>, pub readonly links: List<Link> }
+
+pub fn Network.new() -> Network { Network { nodes: [], links: [] } }
+
+pub fn Network.add_switch(edit self, id: Id, settings: Settings) {
+  @nodes.push(Node { switch: Switch(id, settings) })
+}
+
+// Joins two nodes, given by their positions, with a new port on each.
+pub fn Network.add_link(edit self, first: Size, second: Size, cost: LinkCost) {
+  first_port = @nodes[first].switch.add_port(cost)
+  second_port = @nodes[second].switch.add_port(cost)
+  @links.push(Link {
+    ends: [End { node: first, port: first_port }, End { node: second, port: second_port }],
+  })
+}
+
+pub fn Network.tick(edit self, node: Size) {
+  if @nodes[node].is_up { @nodes[node].switch.tick() }
+}
+
+// Whether the switch at this end has something to send.
+pub fn Network.is_due(self, link: Size, side: Side) -> Bool {
+  end = @links[link].ends[side]
+  @nodes[end.node].is_up and @nodes[end.node].switch.is_due(end.port)
+}
+
+// Has the switch at this end speak, and puts a copy in flight for each time in `arrivals`. So an
+// empty list loses the message, and a list of several repeats it.
+pub fn Network.send(edit self, link: Size, side: Side, arrivals: [Int]) {
+  node = @links[link].ends[side].node
+  if not @nodes[node].is_up { return }
+  message = @nodes[node].switch.send(@links[link].ends[side].port)
+  if @links[link].is_cut { return }
+  for due in arrivals {
+    @links[link].ends[1 - side].inbox.push(Packet { message, due })
+  }
+}
+
+// Takes a packet out of this end's inbox, whose last packet fills the gap, and hands it to the
+// switch. It's lost if the switch is down or the link is cut.
+pub fn Network.deliver(edit self, link: Size, side: Side, position: Size) {
+  packet = @links[link].ends[side].inbox.swap_remove(position)
+  end = @links[link].ends[side]
+  if @nodes[end.node].is_up and not @links[link].is_cut {
+    @nodes[end.node].switch.receive(end.port, packet.message)
+  }
+}
+
+// The switch loses its memory, and stays down until it's restarted. What it has sent flies on.
+pub fn Network.crash(edit self, node: Size) {
+  @nodes[node].switch.reboot()
+  @nodes[node].is_up = false
+}
+
+pub fn Network.restart(edit self, node: Size) { @nodes[node].is_up = true }
+
+// Cuts or mends a link. Its switches aren't told, and have to notice the silence.
+pub fn Network.set_cut(edit self, link: Size, is_cut: Bool) { @links[link].is_cut = is_cut }
+
+// Whether the link is whole and both its switches are up.
+pub fn Network.is_working(self, link: Size) -> Bool {
+  not @links[link].is_cut and @links[link].ends.all(end => @nodes[end.node].is_up)
+}
+
+pub fn Network.carries_traffic(self, link: Size) -> Bool {
+  @is_working(link)
+    and @links[link].ends.all(end => @nodes[end.node].switch.is_forwarding(end.port))
+}
