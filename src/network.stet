@@ -1,6 +1,8 @@
 // Switches, the links between them, and the messages that are on their way. This has no clock and
 // no dice: its caller chooses what happens next, and may choose anything in any order.
-import ./switch { Id, LinkCost, Message, Settings, Switch }
+import ./switch { Id, LinkCost, Message, Proposal, Settings, Switch }
+
+part proofs/handshake
 
 // Picks one of a link's two ends. The other is `1 - side`.
 pub type Side = Int where 0 <= it <= 1
@@ -9,12 +11,20 @@ pub type Side = Int where 0 <= it <= 1
 pub data Packet { message: Message, due: Int }
 
 // Where a link is plugged in, and the packets that are heading there.
-pub data End { node: Size, port: Size, inbox: List<Packet> = [] }
+pub data End {
+  node: Size,
+  port: Size,
+  inbox: List<Packet> = [],
+  history: ProofOnly<List<Message>> = proof_only([]),  // All that was ever sent to this end.
+}
 
 pub data Link { ends: [End; 2], is_cut: Bool = false }
 pub data Node { switch: Switch, is_up: Bool = true }
 
 pub type Network { pub readonly nodes: List<Node>, pub readonly links: List<Link> }
+  claim every link in @links { is_plugged_in(link, @nodes) }
+  claim are_ports_distinct(@links)
+  claim every link in @links { is_consistent(link, @nodes) }
 
 pub fn Network.new() -> Network { Network { nodes: [], links: [] } }
 
@@ -48,9 +58,9 @@ pub fn Network.send(edit self, link: Size, side: Side, arrivals: [Int]) {
   if not @nodes[node].is_up { return }
   message = @nodes[node].switch.send(@links[link].ends[side].port)
   if @links[link].is_cut { return }
-  for due in arrivals {
-    @links[link].ends[1 - side].inbox.push(Packet { message, due })
-  }
+  edit far_end = @links[link].ends[1 - side]
+  far_end.history = proof_only(far_end.history + [message])
+  for due in arrivals { far_end.inbox.push(Packet { message, due }) }
 }
 
 // Takes a packet out of this end's inbox, whose last packet fills the gap, and hands it to the

@@ -75,6 +75,7 @@ pub type Switch {
   pub readonly route: Route,
   pub readonly ports: List<Port>,
 }
+  claim every port in @ports { not @now.is_before(port.proposed) }
 
 pub fn Switch.new(id: Id, settings: Settings) -> Switch {
   Switch { id, settings, now: Stamp { boot: 0, tick: 0 }, route: route_of_root(id), ports: [] }
@@ -88,6 +89,9 @@ pub fn Switch.add_port(edit self, cost: LinkCost) -> Size {
 
 // Forgets everything but the boot count, as a crash does.
 pub fn Switch.reboot(edit self) {
+  claim @follows(old self)
+  claim every port in @ports { port.heard is none }
+
   @now = Stamp { boot: @now.boot + 1, tick: 0 }
   @route = route_of_root(@id)
   for edit port in @ports { port = Port { cost: port.cost, proposed: @now } }
@@ -111,6 +115,8 @@ pub fn Switch.receive(edit self, number: Size, message: Message) {
 // Lets one tick pass: gives up on silent neighbors, and chooses a route from what the rest said.
 // A port whose proposal changes is blocked from this moment, as nobody has agreed to the new one.
 pub fn Switch.tick(edit self) {
+  claim @follows(old self)
+
   // A message is kept for exactly as long as the timeout.
   claim @now.tick == old @now.tick + 1 and @ports.size == old @ports.size
   claim every number, port in old @ports {
@@ -136,6 +142,9 @@ pub fn Switch.tick(edit self) {
 }
 
 pub fn Switch.proposal(self, number: Size) -> Proposal {
+  require number < @ports.size
+  claim never panics
+
   Proposal { made: @ports[number].proposed, rank: @route.rank, is_uplink: @route.uplink == number }
 }
 
@@ -214,6 +223,16 @@ fn best_route(id: Id, ports: [Port], max_age: Size) -> Route {
   }
 
   best
+}
+
+// On each port, the switch either still makes the same proposal or makes a later one, so no name is
+// used for two. It has heard nothing that it hadn't before.
+pub spec fn Switch.follows(self, earlier: Switch) -> Bool {
+  @ports.size == earlier.ports.size and every number in 0..@ports.size {
+    (@proposal(number) == earlier.proposal(number)
+        or earlier.ports[number].proposed.is_before(@ports[number].proposed))
+      and (@ports[number].heard is none or @ports[number].heard == earlier.ports[number].heard)
+  }
 }
 
 // A switch is its own root, or else follows word that it still holds from a neighbor. That word is
