@@ -1,8 +1,8 @@
 // Switches, the links between them, and the messages that are on their way. This has no clock and
 // no dice: its caller chooses what happens next, and may choose anything in any order.
-import ./switch { Id, LinkCost, Message, Proposal, Settings, Switch }
+import ./switch { Id, LinkCost, Message, Proposal, Rank, Settings, Switch }
 
-part proofs/handshake
+part proofs/handshake, proofs/loops
 
 // Picks one of a link's two ends. The other is `1 - side`.
 pub type Side = Int where 0 <= it <= 1
@@ -90,6 +90,43 @@ pub fn Network.is_working(self, link: Size) -> Bool {
 }
 
 pub fn Network.carries_traffic(self, link: Size) -> Bool {
+  require link < @links.size
+  claim never panics
+
   @is_working(link)
     and @links[link].ends.all(end => @nodes[end.node].switch.is_forwarding(end.port))
+}
+
+// A frame's crossing of a link, from the end on this side to the other.
+pub data Hop { link: Size, side: Side }
+
+// A frame can make this hop and then the next: the switch that it reaches sends it on, though never
+// back out of the port that it came in by.
+pub spec fn Network.can_follow(self, hop: Hop, next: Hop) -> Bool {
+  hop.link < @links.size
+    and next.link < @links.size
+    and @carries_traffic(hop.link)
+    and @links[hop.link].ends[1 - hop.side].node == @links[next.link].ends[next.side].node
+    and not (next.link == hop.link and next.side != hop.side)
+}
+
+// A frame could make these hops, over and over.
+pub spec fn Network.is_loop(self, hops: [Hop]) -> Bool {
+  hops.size > 0
+    and (every at in 1..hops.size { @can_follow(hops[at - 1], hops[at]) })
+    and @can_follow(hops[hops.size - 1], hops[0])
+}
+
+// There's never a forwarding loop. This is about every Network that code can build, so it holds for
+// any layout, and after each step of any run.
+pub proof fn never_loops(network: Network, hops: [Hop]) {
+  claim not network.is_loop(hops)
+
+  if network.is_loop(hops) {
+    at = find_worst(ranks_along(network, hops))
+    before = if at == 0 { hops.size - 1 } else { at - 1 }
+    after = if at == hops.size - 1 { 0 } else { at + 1 }
+    prove network.can_follow(hops[before], hops[at]) and network.can_follow(hops[at], hops[after])
+    no_way_through_a_low_point(network, hops[before], hops[at], hops[after])
+  }
 }
