@@ -18,11 +18,25 @@ pub data End {
   history: ProofOnly<List<Message>> = proof_only([]),  // All that was ever sent to this end.
 }
 
-pub data Link { ends: [End; 2], is_cut: Bool = false }
-pub data Node { switch: Switch, is_up: Bool = true }
+pub data Link { ends: [End; 2], cost: LinkCost, is_cut: Bool = false }
+
+// A frame's crossing of a link, from the end on this side to the other.
+pub data Hop { link: Size, side: Side }
+
+pub data Node {
+  switch: Switch,
+  is_up: Bool = true,
+  exits: List<Hop> = [],  // Where each of its ports leads.
+}
 
 pub type Network { pub readonly nodes: List<Node>, pub readonly links: List<Link> }
   claim every link in @links { is_plugged_in(link, @nodes) }
+  claim every node in @nodes { node.exits.size == node.switch.ports.size }
+  claim every at, node in @nodes {
+    every hop in node.exits {
+      hop.link < @links.size and @links[hop.link].ends[hop.side].node == at
+    }
+  }
   claim are_ports_distinct(@links)
   claim every link in @links { is_consistent(link, @nodes) }
 
@@ -35,9 +49,12 @@ pub fn Network.add_switch(edit self, id: Id, settings: Settings) {
 // Joins two nodes, given by their positions, with a new port on each.
 pub fn Network.add_link(edit self, first: Size, second: Size, cost: LinkCost) {
   first_port = @nodes[first].switch.add_port(cost)
+  @nodes[first].exits.push(Hop { link: @links.size, side: 0 })
   second_port = @nodes[second].switch.add_port(cost)
+  @nodes[second].exits.push(Hop { link: @links.size, side: 1 })
   @links.push(Link {
     ends: [End { node: first, port: first_port }, End { node: second, port: second_port }],
+    cost,
   })
 }
 
@@ -84,8 +101,25 @@ pub fn Network.restart(edit self, node: Size) { @nodes[node].is_up = true }
 // Cuts or mends a link. Its switches aren't told, and have to notice the silence.
 pub fn Network.set_cut(edit self, link: Size, is_cut: Bool) { @links[link].is_cut = is_cut }
 
+pub fn Network.source(self, hop: Hop) -> Size {
+  require hop.link < @links.size
+  claim never panics
+
+  @links[hop.link].ends[hop.side].node
+}
+
+pub fn Network.target(self, hop: Hop) -> Size {
+  require hop.link < @links.size
+  claim never panics
+
+  @links[hop.link].ends[1 - hop.side].node
+}
+
 // Whether the link is whole and both its switches are up.
 pub fn Network.is_working(self, link: Size) -> Bool {
+  require link < @links.size
+  claim never panics
+
   not @links[link].is_cut and @links[link].ends.all(end => @nodes[end.node].is_up)
 }
 
@@ -97,16 +131,13 @@ pub fn Network.carries_traffic(self, link: Size) -> Bool {
     and @links[link].ends.all(end => @nodes[end.node].switch.is_forwarding(end.port))
 }
 
-// A frame's crossing of a link, from the end on this side to the other.
-pub data Hop { link: Size, side: Side }
-
 // A frame can make this hop and then the next: the switch that it reaches sends it on, though never
 // back out of the port that it came in by.
 pub spec fn Network.can_follow(self, hop: Hop, next: Hop) -> Bool {
   hop.link < @links.size
     and next.link < @links.size
     and @carries_traffic(hop.link)
-    and @links[hop.link].ends[1 - hop.side].node == @links[next.link].ends[next.side].node
+    and @target(hop) == @source(next)
     and not (next.link == hop.link and next.side != hop.side)
 }
 

@@ -1,69 +1,36 @@
 import random
+import ./helpers { in_use, network_of, run, triangle }
 import ./model
-
-const settings = Settings { hello: 1, timeout: 6, max_age: 3 }
-
-// Node n has the identifier n, and every link costs 1.
-fn network_of(node_count: Size, links: [(Size, Size)]) -> Network {
-  var network = Network()
-  for id in 0..node_count { network.add_switch(id, settings) }
-  for (first, second) in links { network.add_link(first, second, 1) }
-  network
-}
-
-fn triangle() -> Network { network_of(3, [(0, 1), (1, 2), (2, 0)]) }
-
-// Runs some ticks in which every message arrives at once.
-fn Network.run(edit self, ticks: Size) {
-  for _ in 0..ticks {
-    for node in 0..@nodes.size { @tick(node) }
-    for link in 0..@links.size {
-      for side in 0..2 {
-        @send(link, side, [0])
-        while not @links[link].ends[1 - side].inbox.is_empty() { @deliver(link, 1 - side, 0) }
-      }
-    }
-  }
-}
-
-fn Network.in_use(self) -> List<(Size, Size)> {
-  var pairs = List<(Size, Size)>()
-  for at, link in @links {
-    if @carries_traffic(at) { pairs.push((link.ends[0].node, link.ends[1].node)) }
-  }
-
-  pairs
-}
 
 test "a triangle blocks one link, and uses it while another is cut" {
   var network = triangle()
-  network.run(5)
-  expect network.in_use() == [(0, 1), (2, 0)]
+  run(edit network, 5)
+  expect in_use(network) == [(0, 1), (2, 0)]
   network.set_cut(0, true)
-  expect network.in_use() == [(2, 0)]
-  network.run(12)
-  expect network.in_use() == [(1, 2), (2, 0)]
+  expect in_use(network) == [(2, 0)]
+  run(edit network, 12)
+  expect in_use(network) == [(1, 2), (2, 0)]
   network.set_cut(0, false)
-  network.run(5)
-  expect network.in_use() == [(0, 1), (2, 0)]
+  run(edit network, 5)
+  expect in_use(network) == [(0, 1), (2, 0)]
 }
 
 test "a second cable, and one from a switch to itself, are blocked" {
   var network = network_of(2, [(0, 0), (1, 0), (0, 1), (1, 1)])
-  network.run(5)
-  expect network.in_use() == [(1, 0)]
+  run(edit network, 5)
+  expect in_use(network) == [(1, 0)]
 }
 
 test "word of a crashed root goes round a ring of survivors, and ages out" {
   var network = network_of(4, [(0, 1), (1, 2), (2, 3), (3, 1)])
-  network.run(5)
+  run(edit network, 5)
   network.crash(0)
-  network.run(20)
+  run(edit network, 20)
   expect network.nodes[1..].all(node => node.switch.route.rank.root == 1)
-  expect network.in_use() == [(1, 2), (3, 1)]
+  expect in_use(network) == [(1, 2), (3, 1)]
 
   network.restart(0)
-  network.run(6)
+  run(edit network, 6)
   expect network.nodes.all(node => node.switch.route.rank.root == 0)
 }
 
@@ -87,10 +54,10 @@ test "there's no loop after any step, whatever order things happen in" (seed: u3
   var rng = random.new(seed), links_opened = 0
   var network = network_of(4, [(0, 1), (1, 2), (2, 3), (3, 1), (2, 3), (0, 2)])
   for _ in 0..5000 {
-    count_before = network.in_use().size
+    count_before = in_use(network).size
     network.meddle(edit rng)
-    expect not model.has_loop(4, network.in_use())
-    if network.in_use().size > count_before { links_opened += 1 }
+    expect not model.has_loop(4, in_use(network))
+    if in_use(network).size > count_before { links_opened += 1 }
   }
 
   expect links_opened > 0  // A network that never forwards would have no loop either.

@@ -75,6 +75,7 @@ pub type Switch {
   pub readonly route: Route,
   pub readonly ports: List<Port>,
 }
+  claim if @route.uplink is some(number) { number < @ports.size }
   claim every port in @ports { not @now.is_before(port.proposed) }
 
 pub fn Switch.new(id: Id, settings: Settings) -> Switch {

@@ -1,0 +1,39 @@
+// Small networks, driven by hand.
+import ./network { Network }
+import ./switch { Settings }
+
+const settings = Settings { hello: 1, timeout: 6, max_age: 3 }
+
+// Node n has the identifier n, and every link costs 1.
+pub fn network_of(node_count: Size, links: [(Size, Size)]) -> Network {
+  var network = Network()
+  for id in 0..node_count { network.add_switch(id, settings) }
+  for (first, second) in links { network.add_link(first, second, 1) }
+  network
+}
+
+pub fn triangle() -> Network { network_of(3, [(0, 1), (1, 2), (2, 0)]) }
+
+// Runs some ticks in which every message arrives at once.
+pub fn run(edit network: Network, ticks: Size) {
+  for _ in 0..ticks {
+    for node in 0..network.nodes.size { network.tick(node) }
+    for link in 0..network.links.size {
+      for side in 0..2 {
+        network.send(link, side, [0])
+        while not network.links[link].ends[1 - side].inbox.is_empty() {
+          network.deliver(link, 1 - side, 0)
+        }
+      }
+    }
+  }
+}
+
+pub fn in_use(network: Network) -> List<(Size, Size)> {
+  var pairs = List<(Size, Size)>()
+  for at, link in network.links {
+    if network.carries_traffic(at) { pairs.push((link.ends[0].node, link.ends[1].node)) }
+  }
+
+  pairs
+}

@@ -1,0 +1,40 @@
+import ./helpers { in_use, network_of, run, triangle }
+
+test "the tree isn't complete until the last handshake is" {
+  var network = network_of(2, [(0, 1)])
+  run(edit network, 1)
+  expect not is_complete(network)
+  run(edit network, 1)
+  expect rank_of(network, 1).root == 0 and not is_complete(network)
+  run(edit network, 1)
+  expect is_complete(network)
+}
+
+test "switches with no links are each a complete tree" { expect is_complete(network_of(3, [])) }
+
+test "losing a spare link leaves the tree complete, but losing one in use doesn't" {
+  var network = triangle()
+  run(edit network, 5)
+  network.set_cut(1, true)
+  expect is_complete(network)
+  network.set_cut(0, true)
+  expect not is_complete(network)
+}
+
+test "the tree isn't complete while the survivors follow a dead root" {
+  var network = triangle()
+  run(edit network, 5)
+  network.crash(0)
+  expect not is_complete(network)
+  run(edit network, 20)
+  expect is_complete(network)
+}
+
+test "a tree that misses a cheaper path isn't complete" {
+  var network = triangle()
+  network.set_cut(0, true)
+  run(edit network, 8)
+  expect is_complete(network)
+  network.set_cut(0, false)
+  expect in_use(network).size == 2 and not is_complete(network)
+}
