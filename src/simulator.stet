@@ -1,0 +1,152 @@
+// Runs a layout tick by tick, over links that lose, delay and repeat messages. The same seed always
+// gives the same run.
+import random
+import ./layout { Action, Layout }
+import ./network { Network, Side }
+import ./switch { Settings, Ticks }
+import ./tree
+
+pub type Percent = Int where 0 <= it <= 100
+
+pub data Conditions {
+  loss: Percent,    // The chance that a message is lost.
+  repeat: Percent,  // The chance that one which isn't lost arrives twice.
+  delay: Ticks,     // Each copy takes from one tick to this many.
+  hello: Ticks,
+  timeout: Ticks,
+  seed: Int,
+}
+
+pub data Counts { sent: Size = 0, lost: Size = 0, repeated: Size = 0 }
+
+// Something that an onlooker would notice.
+pub type Change = event(Action) | tree_complete | tree_broken
+
+pub data Outcome {
+  network: Network,
+  ticks: Size,
+  // The tick since which the tree has been complete, or none if the run gave up.
+  settled_at: Size?,
+  counts: Counts,
+}
+
+type Simulation {
+  conditions: Conditions,
+  network: Network,
+  rng: random.Rng,
+  now: Size = 0,
+  counts: Counts = Counts {},
+}
+
+// Runs through the layout's events, and on until the network settles or has had ample time to.
+pub fn run<E>(layout: Layout, conditions: Conditions, notice: fn(Size, Change) fails E) -> Outcome {
+  claim if succeeds and result.settled_at is not none { tree.is_complete(result.network) }
+
+  var simulation = Simulation(layout, conditions), events = Deque.of(layout.events)
+  last_event_at = layout.events.last()?.tick else 0
+  var complete_since: Size? = none
+  loop {
+    simulation.now += 1
+    now = simulation.now
+    while events.first() is some(event) and event.tick <= now {
+      simulation.apply(event.action)
+      notice(now, :event(event.action))
+      events.pop_front()
+    }
+
+    simulation.step()
+    is_complete = tree.is_complete(simulation.network)
+    if is_complete != (complete_since is not none) {
+      complete_since = if is_complete { now } else { none }
+      notice(now, if is_complete { :tree_complete } else { :tree_broken })
+    }
+
+    is_over = match complete_since {
+      some(since) => now - max(since, last_event_at) >= settling_time(conditions)
+      none => now - last_event_at >= patience(layout, conditions)
+    }
+
+    if is_over { return simulation.outcome(complete_since) }
+  }
+}
+
+// How long a complete tree has to last to count as settled. By then, whatever was in flight when it
+// formed has arrived, and has timed out unless it was renewed.
+fn settling_time(conditions: Conditions) -> Int { conditions.delay + conditions.timeout + 1 }
+
+// How long after the last event a run gives up. Stale word takes up to one exchange per switch to
+// age out, and true word as many again to spread. This allows twice that, and several timeouts.
+fn patience(layout: Layout, conditions: Conditions) -> Int {
+  4 * layout.ids.size * (conditions.hello + conditions.delay) + 10 * settling_time(conditions)
+}
+
+fn Simulation.new(layout: Layout, conditions: Conditions) -> Simulation {
+  // Word that's older than the longest possible path must have gone round in a circle.
+  settings = Settings {
+    hello: conditions.hello,
+    timeout: conditions.timeout,
+    max_age: layout.ids.size - 1,
+  }
+
+  var network = Network()
+  for id in layout.ids { network.add_switch(id, settings) }
+  for cable in layout.cables { network.add_link(cable.first, cable.second, cable.cost) }
+  Simulation { conditions, network, rng: random.new(conditions.seed) }
+}
+
+fn Simulation.outcome(take self, settled_at: Size?) -> Outcome {
+  Outcome { network: @network, ticks: @now, settled_at, counts: @counts }
+}
+
+fn Simulation.apply(edit self, action: Action) {
+  match action {
+    :crash(node) => @network.crash(node)
+    :restart(node) => {
+      if @network.nodes[node].is_up { @network.crash(node) }  // It's switched off and on again.
+      @network.restart(node)
+    }
+    :cut(link) => @network.set_cut(link, true)
+    :mend(link) => @network.set_cut(link, false)
+  }
+}
+
+// One tick: messages arrive, every switch thinks, and then those with something to say speak.
+fn Simulation.step(edit self) {
+  for link in 0..@network.links.size {
+    for side in 0..2 { @deliver_arrivals(link, side) }
+  }
+
+  for node in 0..@network.nodes.size { @network.tick(node) }
+  for link in 0..@network.links.size {
+    for side in 0..2 {
+      if @network.is_due(link, side) { @send(link, side) }
+    }
+  }
+}
+
+fn Simulation.deliver_arrivals(edit self, link: Size, side: Side) {
+  // This goes backward because each delivery moves the last packet into the gap.
+  for position in reverse 0..@network.links[link].ends[side].inbox.size {
+    if @network.links[link].ends[side].inbox[position].due <= @now {
+      @network.deliver(link, side, position)
+    }
+  }
+}
+
+fn Simulation.send(edit self, link: Size, side: Side) {
+  @counts.sent += 1
+  if @happens(@conditions.loss) {
+    @counts.lost += 1
+    @network.send(link, side, [])
+  } else if @happens(@conditions.repeat) {
+    @counts.repeated += 1
+    arrivals = [@arrival(), @arrival()]
+    @network.send(link, side, arrivals)
+  } else {
+    arrivals = [@arrival()]
+    @network.send(link, side, arrivals)
+  }
+}
+
+fn Simulation.happens(edit self, chance: Percent) -> Bool { @rng.below(100) < chance }
+fn Simulation.arrival(edit self) -> Int { @now + @rng.between(1, @conditions.delay) }

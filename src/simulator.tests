@@ -1,0 +1,122 @@
+import ./layout { Cable, Event }
+import ./model
+import ./switch { Id }
+
+const clean = Conditions { loss: 0, repeat: 0, delay: 1, hello: 2, timeout: 10, seed: 1 }
+const stormy = Conditions { loss: 30, repeat: 30, delay: 12, hello: 2, timeout: 60, seed: 1 }
+
+fn run_quietly(layout: Layout, conditions: Conditions) -> Outcome {
+  run(layout, conditions, (_, _) => {})
+}
+
+fn tree_of(network: Network) -> model.Tree {
+  var places = List<model.Place?>(), links = List<Size>()
+  for node in network.nodes {
+    rank = node.switch.route.rank
+    places.push(if node.is_up { model.Place { root: rank.root, cost: rank.cost } } else { none })
+  }
+
+  for link in 0..network.links.size {
+    if network.carries_traffic(link) { links.push(link) }
+  }
+
+  model.Tree { places, links }
+}
+
+fn expect_right_tree(layout: Layout, conditions: Conditions) {
+  outcome = run_quietly(layout, conditions)
+  expect outcome.settled_at is not none
+  expect tree_of(outcome.network) == model.final_tree(layout)
+}
+
+// Up to eight switches, cabled any which way. Most costs are small, so that paths often tie.
+fn random_layout(edit rng: random.Rng) -> Layout {
+  var ids = List.filled_by(rng.between(1, 8), id => Id(id * 3))
+  rng.shuffle(edit ids)
+  var cables = List<Cable>(), events = List<Event>(), tick = 1
+  for _ in 0..rng.between(1, 2 * ids.size) {
+    cost = if rng.below(8) == 0 { 1_000_000 } else { rng.between(1, 3) }
+    cables.push(Cable { first: rng.below(ids.size), second: rng.below(ids.size), cost })
+  }
+
+  for _ in 0..rng.below(10) {
+    tick += rng.below(if rng.below(2) == 0 { 5 } else { 100 })
+    action: Action = match rng.below(4) {
+      0 => :crash(rng.below(ids.size))
+      1 => :restart(rng.below(ids.size))
+      2 => :cut(rng.below(cables.size))
+      else => :mend(rng.below(cables.size))
+    }
+
+    events.push(Event { tick, action })
+  }
+
+  Layout { ids, cables, events }
+}
+
+test "any layout settles on the model's tree, after any events" (seed: u32) {
+  var rng = random.new(seed)
+  expect_right_tree(random_layout(edit rng), Conditions { ..each(clean, stormy), seed })
+}
+
+test "word of a dead root ages out of a mesh, in which every survivor repeats it" {
+  var text = "switch 1 2 3 4 5 6\nat 100 crash 1\n"
+  for first in 1..=6 {
+    for second in 1..first { text.add("link {first} {second}\n") }
+  }
+
+  expect_right_tree(layout.parse(text), Conditions { ..each(clean, stormy), seed: each(0..10) })
+}
+
+test "stale word in a cheap ring soon gives way to a very costly spare link" {
+  ring = "switch 1 2 3 4\nlink 1 2\nlink 2 3\nlink 3 4\nlink 4 2\nlink 1 4 cost 4294967295\n"
+  expect_right_tree(layout.parse("{ring}at 100 cut 1 2"), each(clean, stormy))
+}
+
+test "the age limit lets word reach the far end of a chain" {
+  var text = "switch 0\n"
+  for id in 1..40 { text.add("switch {id}\nlink {id - 1} {id}\n") }
+  expect_right_tree(layout.parse(text), each(clean, stormy))
+}
+
+test "a network that loses every message isn't called settled" {
+  outcome = run_quietly(layout.parse("switch 1 2\nlink 1 2"), Conditions { ..clean, loss: 100 })
+  expect outcome.settled_at is none and outcome.counts.lost == outcome.counts.sent
+}
+
+test "nor is one whose links keep timing out between hellos" {
+  conditions = Conditions { ..clean, hello: 20, timeout: 10 }
+  var changes = List<Change>()
+  outcome =
+    run(layout.parse("switch 1 2\nlink 1 2"), conditions, (_, change) => changes.push(change))
+  expect outcome.settled_at is none and changes.has(:tree_complete)
+}
+
+test "a run waits for its last event, and tells what happened when" {
+  text = "switch 1 2 3\nlink 1 2\nlink 2 3\nlink 3 1\nat 50 cut 2 3\nat 90 restart 2"
+  var changes = List<(Size, Change)>()
+  outcome = run(layout.parse(text), clean, (tick, change) => changes.push((tick, change)))
+  expect changes == [
+    (4, :tree_complete),
+    (50, :event(:cut(1))),
+    (90, :event(:restart(1))),
+    (90, :tree_broken),
+    (92, :tree_complete),  // A hello arrives at 90, and the handshake takes two more ticks.
+  ]
+  expect outcome.settled_at == 92 and outcome.ticks == 92 + 12
+}
+
+test "messages are lost, repeated and delayed as the conditions say" {
+  var simulation = Simulation(layout.parse("switch 1 2\nlink 1 2"), stormy)
+  for _ in 0..10_000 { simulation.send(0, 0) }
+  counts = simulation.counts
+  inbox = simulation.network.links[0].ends[1].inbox
+  expect 2800 < counts.lost < 3200 and 1900 < counts.repeated < 2300
+  expect inbox.size == counts.sent - counts.lost + counts.repeated
+  expect inbox.map(packet => packet.due).min() == 1 and inbox.map(packet => packet.due).max() == 12
+
+  later = inbox.count(packet => packet.due > 5)
+  simulation.now = 5
+  simulation.deliver_arrivals(0, 1)
+  expect simulation.network.links[0].ends[1].inbox.size == later
+}
