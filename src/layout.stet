@@ -2,7 +2,13 @@
 import ./switch { Id, LinkCost, Ticks }
 
 // Switches and links are referred to by their positions in the layout's lists.
-pub data Cable { first: Size, second: Size, cost: LinkCost }
+pub data Cable {
+  first: Size,
+  second: Size,
+  cost: LinkCost,
+  parallel_number: Size = 1,  // Counts the cables between the same two switches, from 1.
+}
+
 pub type Action = crash(Size) | restart(Size) | cut(Size) | mend(Size)
 pub data Event { tick: Size, action: Action }
 
@@ -58,10 +64,12 @@ fn Reader.add_switch(edit self, word: Str) {
   @layout.ids.push(id)
 }
 
-fn Reader.add_link(edit self, first: Str, second: Str, cost: LinkCost) {
-  cable = Cable { first: @find_node(first), second: @find_node(second), cost }
-  @links_by_nodes.get_or_insert(unordered(cable.first, cable.second), []).push(@layout.cables.size)
-  @layout.cables.push(cable)
+fn Reader.add_link(edit self, first_id: Str, second_id: Str, cost: LinkCost) {
+  first = @find_node(first_id)
+  second = @find_node(second_id)
+  edit parallel = @links_by_nodes.get_or_insert(unordered(first, second), [])
+  parallel.push(@layout.cables.size)
+  @layout.cables.push(Cable { first, second, cost, parallel_number: parallel.size })
 }
 
 fn Reader.parse_action(self, words: [Str]) -> Action {

@@ -19,7 +19,7 @@ test "reads every kind of line, and sorts the events by time" {
     cables: [
       Cable { first: 0, second: 1, cost: 1 },
       Cable { first: 1, second: 2, cost: 7 },
-      Cable { first: 2, second: 1, cost: 4_294_967_295 },
+      Cable { first: 2, second: 1, cost: 4_294_967_295, parallel_number: 2 },
     ],
     events: [
       Event { tick: 5, action: :crash(2) },

@@ -1,0 +1,88 @@
+// Puts a run into words for the installer.
+import unicode
+import ./layout { Action, Layout }
+import ./network { Network }
+import ./simulator { Change, Outcome }
+import ./tree
+
+pub fn timeline_entry(layout: Layout, tick: Size, change: Change) -> Text {
+  what = match change {
+    :event(action) => describe_action(layout, action)
+    :tree_complete => "the tree is complete"
+    :tree_broken => "the tree is broken"
+  }
+
+  "tick {tick}: {what}\n"
+}
+
+fn describe_action(layout: Layout, action: Action) -> Text {
+  match action {
+    :crash(node) => "switch {layout.ids[node]} crashes"
+    :restart(node) => "switch {layout.ids[node]} restarts"
+    :cut(link) => "link {link_name(layout, link)} is cut"
+    :mend(link) => "link {link_name(layout, link)} is mended"
+  }
+}
+
+fn link_name(layout: Layout, link: Size) -> Text {
+  cable = layout.cables[link]
+  name = "{layout.ids[cable.first]}-{layout.ids[cable.second]}"
+  if cable.parallel_number == 1 { name } else { "{name} cable {cable.parallel_number}" }
+}
+
+// The switches and the links as the run left them, and then the verdict.
+pub fn summary(layout: Layout, outcome: Outcome) -> Text {
+  counts = outcome.counts
+  sections = [
+    switch_table(outcome.network),
+    link_table(layout, outcome.network),
+    "Messages: {counts.sent} sent, {counts.lost} lost at random, {counts.repeated} repeated.\n"
+      + verdict(outcome),
+  ]
+
+  "\n" + sections.join("\n")
+}
+
+fn switch_table(network: Network) -> Text {
+  var rows: List<List<Text>> = [["switch", "root", "cost", "via"]]
+  for at, node in network.nodes {
+    rank = tree.rank_of(network, at)
+    via = match tree.uplink_of(network, at) {
+      some(hop) => "{network.nodes[network.target(hop)].switch.id}"
+      none => "-"
+    }
+
+    id = "{node.switch.id}"
+    rows.push(if node.is_up { [id, "{rank.root}", "{rank.cost}", via] } else { [id, "down"] })
+  }
+
+  unicode.format_table(rows, [:left, :left, :right])
+}
+
+fn link_table(layout: Layout, network: Network) -> Text {
+  var rows: List<List<Text>> = [["link", "cost", "state"]]
+  for at, link in network.links {
+    rows.push([link_name(layout, at), "{link.cost}", link_state(network, at)])
+  }
+
+  unicode.format_table(rows, [:left, :right])
+}
+
+fn link_state(network: Network, link: Size) -> Str {
+  claim (result == "forwarding") == network.carries_traffic(link)
+
+  if network.carries_traffic(link) { return "forwarding" }
+  if network.is_working(link) { return "blocked" }
+  if network.links[link].is_cut { "cut" } else { "switch down" }
+}
+
+fn verdict(outcome: Outcome) -> Text {
+  tick = outcome.settled_at
+    else return "NOT SETTLED after {outcome.ticks} ticks, so the tables show only the last moment. "
+      + "Try a longer --timeout or a shorter --hello.\n"
+
+  roots = outcome.network.nodes.count(node => node.is_up and node.switch.route.uplink is none)
+  if roots == 0 { return "Every switch is down.\n" }
+  shape = if roots == 1 { "one tree" } else { "{roots} separate trees" }
+  "Settled at tick {tick}, as {shape}.\n"
+}
