@@ -5,6 +5,7 @@ import cli
 import io
 import system
 import ./layout
+import ./outages
 import ./report
 import ./simulator { Conditions, Percent }
 import ./switch { Ticks }
@@ -15,6 +16,7 @@ data Options {
   loss: Percent = 10,    // percent of messages that are lost
   repeat: Percent = 10,  // percent of the rest that arrive twice
   delay: Ticks = 5,      // the most ticks that a message takes
+  crashes: u32 = 0,      // random crashes to add after the layout's events
   hello: Ticks = 3,      // ticks between a port's messages when it has no news
   timeout: Ticks = 60,   // ticks of silence before a neighbor is given up
   seed: Int = 1,         // picks the run; the same seed gives the same one
@@ -62,13 +64,14 @@ fn complain(exit_code: u8, message: Str) -> u8 {
 
 fn main() -> u8 {
   options = cli.read<Options>("linktree") catch e { return cli.report(e) }
-  plan = read_layout(options.file) catch e {
+  var plan = read_layout(options.file) catch e {
     return match e {
       layout.Error(problem) => complain(exit_bad_input, problem.message)
       io.Error(problem) => complain(exit_bad_input, "{problem}")
     }
   }
 
+  outages.add(edit plan, options.crashes, options.timeout, options.seed)
   is_settled = simulate_and_print(plan, options) catch e {
     return complain(exit_output_lost, "the output is incomplete: {e}")
   }

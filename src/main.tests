@@ -27,6 +27,14 @@ test "another seed, or a worse network, takes another way to the same tree" with
   })
 }
 
+test "the tree comes back after random crashes" with scenarios {
+  with_tool(() => {
+    result = run_command("farm --crashes 30 --seed {each(1..4)}")
+    expect result.stdout.count("crashes\n") == 31 and result.stdout.count("restarts\n") == 30
+    expect result.exit_code == 0 and tables(result.stdout) == tables(farm_report)
+  })
+}
+
 test "shows blocked links, parallel cables and separate trees" with scenarios {
   input = """
     switch 7 3 9
