@@ -20,6 +20,7 @@ data Options {
   hello: Ticks = 3,      // ticks between a port's messages when it has no news
   timeout: Ticks = 60,   // ticks of silence before a neighbor is given up
   seed: Int = 1,         // picks the run; the same seed gives the same one
+  trace: Bool,           // also show each change of a root or a link
 }
 
 Options is cli.Cli { file as "LAYOUT" }
@@ -50,6 +51,7 @@ fn simulate_and_print(plan: layout.Layout, options: Options) -> Bool {
       plan,
       conditions,
       (tick, change) => print(report.timeline_entry(plan, tick, change)),
+      is_traced: options.trace,
     )
     print(report.summary(plan, outcome))
     is_settled = outcome.settled_at is not none

@@ -65,6 +65,22 @@ test "shows blocked links, parallel cables and separate trees" with scenarios {
   })
 }
 
+test "a trace shows each change of a root or a link" with scenarios {
+  with_tool(() => {
+    result = run_command("- --trace {faultless}", input: "switch 1 2\nlink 1 2\nat 20 crash 1")
+    expect result.stdout.cut_text("\n\n").0 == """
+      tick 2: switch 2 takes 1 as root
+      tick 4: link 1-2 starts carrying traffic
+      tick 4: the tree is complete
+      tick 20: switch 1 crashes
+      tick 20: link 1-2 stops carrying traffic
+      tick 20: the tree is broken
+      tick 29: switch 2 takes 2 as root
+      tick 29: the tree is complete
+      """
+  })
+}
+
 test "says so if no switch is left" with scenarios {
   with_tool(() => {
     expect run_command("-", input: "switch 1\nat 5 crash 1").stdout

@@ -3,7 +3,7 @@
 import random
 import ./layout { Action, Layout }
 import ./network { Network, Side }
-import ./switch { Settings, Ticks }
+import ./switch { Id, Settings, Ticks }
 import ./tree
 
 pub type Percent = Int where 0 <= it <= 100
@@ -20,7 +20,13 @@ pub data Conditions {
 pub data Counts { sent: Size = 0, lost: Size = 0, repeated: Size = 0 }
 
 // Something that an onlooker would notice.
-pub type Change = event(Action) | tree_complete | tree_broken
+pub type Change =
+  | event(Action)
+  | tree_complete
+  | tree_broken
+  | new_root(node: Size, root: Id)  // This and the next two are only told to a trace.
+  | link_opened(Size)
+  | link_closed(Size)
 
 pub data Outcome {
   network: Network,
@@ -39,12 +45,17 @@ type Simulation {
 }
 
 // Runs through the layout's events, and on until the network settles or has had ample time to.
-pub fn run<E>(layout: Layout, conditions: Conditions, notice: fn(Size, Change) fails E) -> Outcome {
+pub fn run<E>(
+  layout: Layout,
+  conditions: Conditions,
+  notice: fn(Size, Change) fails E,
+  is_traced: Bool = false,
+) -> Outcome {
   claim if succeeds and result.settled_at is not none { tree.is_complete(result.network) }
 
   var simulation = Simulation(layout, conditions), events = Deque.of(layout.events)
   last_event_at = layout.events.last()?.tick else 0
-  var complete_since: Size? = none
+  var complete_since: Size? = none, tracer = Tracer(simulation.network)
   loop {
     simulation.now += 1
     now = simulation.now
@@ -55,6 +66,10 @@ pub fn run<E>(layout: Layout, conditions: Conditions, notice: fn(Size, Change) f
     }
 
     simulation.step()
+    if is_traced {
+      for change in tracer.catch_up(simulation.network) { notice(now, change) }
+    }
+
     is_complete = tree.is_complete(simulation.network)
     if is_complete != (complete_since is not none) {
       complete_since = if is_complete { now } else { none }
@@ -150,3 +165,35 @@ fn Simulation.send(edit self, link: Size, side: Side) {
 
 fn Simulation.happens(edit self, chance: Percent) -> Bool { @rng.below(100) < chance }
 fn Simulation.arrival(edit self) -> Int { @now + @rng.between(1, @conditions.delay) }
+
+// What a trace has told so far: each switch's root, and whether each link carries traffic.
+type Tracer { roots: List<Id>, is_open: List<Bool> }
+
+fn Tracer.new(network: Network) -> Tracer {
+  Tracer {
+    roots: network.nodes.map(node => node.switch.route.rank.root),
+    is_open: List.filled_by(network.links.size, link => network.carries_traffic(link)),
+  }
+}
+
+// Returns what has changed since the last call. Closings come before openings, so that one tick's
+// changes don't look like a loop when they're read in order.
+fn Tracer.catch_up(edit self, network: Network) -> List<Change> {
+  told = replace(edit self, Tracer(network))
+  var changes = List<Change>()
+  for node, root in @roots {
+    if root != told.roots[node] and network.nodes[node].is_up {
+      changes.push(:new_root(node, root))
+    }
+  }
+
+  for link, is_open in @is_open {
+    if told.is_open[link] and not is_open { changes.push(:link_closed(link)) }
+  }
+
+  for link, is_open in @is_open {
+    if is_open and not told.is_open[link] { changes.push(:link_opened(link)) }
+  }
+
+  changes
+}

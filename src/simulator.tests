@@ -59,6 +59,19 @@ test "any layout settles on the model's tree, after any events" (seed: u32) {
   expect_right_tree(random_layout(edit rng), Conditions { ..each(clean, stormy), seed })
 }
 
+test "a trace never shows a loop, and ends at the model's tree" (seed: u32) {
+  var rng = random.new(seed), open = List<Size>()
+  plan = random_layout(edit rng)
+  _ = run(plan, Conditions { ..stormy, seed }, is_traced: true, notice: (_, change) => {
+    if change is :link_opened(link) { open.push(link) }
+    if change is :link_closed(link) { open.retain(other => other != link) }
+    pairs = open.map(link => (plan.cables[link].first, plan.cables[link].second))
+    expect not model.has_loop(plan.ids.size, pairs)
+  })
+
+  expect open.sorted() == model.final_tree(plan).links
+}
+
 test "word of a dead root ages out of a mesh, in which every survivor repeats it" {
   var text = "switch 1 2 3 4 5 6\nat 100 crash 1\n"
   for first in 1..=6 {
