@@ -103,7 +103,8 @@ pub fn Switch.receive(edit self, number: Size, message: Message) {
   claim if (old @ports)[number].newest is some(newest) and not newest.is_before(message.sent) {
     self == old self
   } else {
-    @ports[number].heard == message and @ports[number].newest == message.sent
+    port = @ports[number]
+    port.heard == message and port.heard_at == @now.tick and port.newest == message.sent
   }
 
   edit port = @ports[number]
@@ -187,6 +188,9 @@ pub fn Switch.is_due(self, number: Size) -> Bool {
 }
 
 pub fn Switch.send(edit self, number: Size) -> Message {
+  // Word of the root is passed on at its true age.
+  claim result.proposal.rank == @route.rank and result.age == @route.age
+
   message = @message(number)
   @ports[number].said = message
   message
