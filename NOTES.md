@@ -19,3 +19,20 @@
 5. Once settled, each switch's cheapest path to its root carries traffic, and every other link is
    blocked.
 6. The installer is never told that a network has settled when it hasn't.
+
+## Other rules
+
+- Between paths of equal cost, the neighbor with the lowest identifier wins, and then the link that
+  comes first in the layout.
+- A spare link is blocked at both ends. A cable from a switch to itself is allowed, and stays blocked.
+- Identifiers run from 0 to 2^63 - 1. Costs and ticks run from 1 to 2^32 - 1.
+- Switches aren't told of a cut or a crash, and only notice the silence. Messages that a switch sent
+  before it crashed still arrive.
+- Events at the same tick happen in the file's order. Restarting a switch that's up turns it off and
+  on again. Crashing one that's down, or cutting or mending a link twice, changes nothing.
+- `--crashes` begins after the layout's last event, and picks only switches that are up then. Each
+  comes back within twice the timeout, so the final tree is the same as without it.
+- A run has settled once the tree has stayed complete for `delay + timeout + 1` ticks after the last
+  event. It gives up if the tree isn't complete after 10 times that, plus `4 * (hello + delay)` ticks
+  for each switch.
+- The same layout, options and seed always give the same output.
