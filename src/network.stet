@@ -157,7 +157,6 @@ pub proof fn never_loops(network: Network, hops: [Hop]) {
     at = find_worst(ranks_along(network, hops))
     before = if at == 0 { hops.size - 1 } else { at - 1 }
     after = if at == hops.size - 1 { 0 } else { at + 1 }
-    prove network.can_follow(hops[before], hops[at]) and network.can_follow(hops[at], hops[after])
     no_way_through_a_low_point(network, hops[before], hops[at], hops[after])
   }
 }

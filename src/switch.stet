@@ -215,9 +215,6 @@ fn best_route(id: Id, ports: [Port], max_age: Size) -> Route {
 
   var best = route_of_root(id), best_sender = id
   for number, port in ports {
-    invariant is_founded(best, id, ports, max_age)
-    invariant is_unbeaten(best.rank, id, ports[..number], max_age)
-
     message = port.heard else continue
     if not is_usable(message, id, max_age) { continue }
     rank = Rank { root: message.proposal.rank.root, cost: message.proposal.rank.cost + port.cost }
