@@ -92,6 +92,13 @@ test "the age limit lets word reach the far end of a chain" {
   expect_right_tree(layout.parse(text), each(clean, stormy))
 }
 
+test "a run doesn't settle on the wrong side of a tie, when the right side goes unheard" {
+  plan = layout.parse("switch 1 2 3 4\nlink 1 2\nlink 1 3\nlink 2 4\nlink 3 4")
+  conditions = Conditions { loss: 90, repeat: 10, delay: 5, hello: 3, timeout: 60, seed: 112 }
+  outcome = run_quietly(plan, conditions)
+  expect outcome.settled_at is none or tree_of(outcome.network) == model.final_tree(plan)
+}
+
 test "a network that loses every message isn't called settled" {
   outcome = run_quietly(layout.parse("switch 1 2\nlink 1 2"), Conditions { ..clean, loss: 100 })
   expect outcome.settled_at is none and outcome.counts.lost == outcome.counts.sent

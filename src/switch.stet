@@ -127,7 +127,7 @@ pub fn Switch.tick(edit self) {
   }
 
   claim is_founded(@route, @id, @ports, @settings.max_age)
-  claim is_unbeaten(@route.rank, @id, @ports, @settings.max_age)
+  claim is_unbeaten(@route, @id, @ports, @settings.max_age)
 
   @now.tick += 1
   for edit port in @ports {
@@ -211,10 +211,14 @@ fn is_usable(message: Message, id: Id, max_age: Size) -> Bool {
 // identifier, and then to the first port.
 fn best_route(id: Id, ports: [Port], max_age: Size) -> Route {
   claim is_founded(result, id, ports, max_age)
-  claim is_unbeaten(result.rank, id, ports, max_age)
+  claim is_unbeaten(result, id, ports, max_age)
 
   var best = route_of_root(id), best_sender = id
   for number, port in ports {
+    invariant is_founded(best, id, ports[..number], max_age)
+    invariant is_unbeaten(best, id, ports[..number], max_age)
+    invariant if best.uplink is some(uplink) { ports[uplink].heard?.sender == best_sender }
+
     message = port.heard else continue
     if not is_usable(message, id, max_age) { continue }
     rank = Rank { root: message.proposal.rank.root, cost: message.proposal.rank.cost + port.cost }
@@ -237,28 +241,38 @@ pub spec fn Switch.follows(self, earlier: Switch) -> Bool {
   }
 }
 
-// A switch is its own root, or else follows word that it still holds from a neighbor. That word is
-// one older for having been passed on, and never past the limit.
+// Word that isn't too old to pass on, and doesn't lead straight back through this switch.
+pub spec fn is_on_offer(message: Message, id: Id, max_age: Size) -> Bool {
+  message.age < max_age and message.sender != id and not message.proposal.is_uplink
+}
+
+// A switch is its own root, or else follows word of a lower one that it still holds from a
+// neighbor. That word is one older for having been passed on, and never past the limit.
 pub spec fn is_founded(route: Route, id: Id, ports: [Port], max_age: Size) -> Bool {
   number =
     route.uplink else return route.rank.root == id and route.rank.cost == 0 and route.age == 0
   number < ports.size
     and ports[number].heard is some(message)
+    and is_on_offer(message, id, max_age)
     and route.rank.root == message.proposal.rank.root
+    and route.rank.root < id
     and route.rank.cost == message.proposal.rank.cost + ports[number].cost
     and route.age == message.age + 1
-    and route.age <= max_age
 }
 
-// The switch knows of no lower root than this rank's, and of no cheaper path to the same one.
-pub spec fn is_unbeaten(rank: Rank, id: Id, ports: [Port], max_age: Size) -> Bool {
-  (rank.root, rank.cost) <= (id, 0) and every port in ports {
-    if port.heard is some(message)
-        and message.age < max_age
-        and message.sender != id
-        and not message.proposal.is_uplink {
+// The switch knows of no lower root than this route's, and of no cheaper path to the same one. Nor
+// does it know of an equal path through a lower neighbor, or through the same on an earlier port.
+pub spec fn is_unbeaten(route: Route, id: Id, ports: [Port], max_age: Size) -> Bool {
+  every number, port in ports {
+    if port.heard is some(message) and is_on_offer(message, id, max_age) {
       offered = message.proposal.rank
-      (rank.root, rank.cost) <= (offered.root, offered.cost + port.cost)
+      match route.uplink {
+        none => id <= offered.root
+        some(uplink) => uplink < ports.size
+          and ports[uplink].heard is some(chosen)
+          and (route.rank.root, route.rank.cost, chosen.sender, uplink)
+            <= (offered.root, offered.cost + port.cost, message.sender, number)
+      }
     }
   }
 }

@@ -3,12 +3,15 @@
 // The test looks only at each switch and its neighbors. The lemmas at the end show that this is
 // enough: if it passes, every group has its lowest living switch as root, by the cheapest paths.
 import ./network { Hop, Network }
-import ./switch { Rank }
+import ./switch { Id, Rank }
 
 pub fn is_complete(network: Network) -> Bool {
   (every at, node in network.nodes { not node.is_up or has_way_up(network, at) })
     and every link in 0..network.links.size {
-      not network.is_working(link) or not offers_better(network, link)
+      not network.is_working(link)
+        or not (offers_better(network, link)
+          or wins_tie(network, Hop { link, side: 0 })
+          or wins_tie(network, Hop { link, side: 1 }))
     }
 }
 
@@ -44,6 +47,18 @@ fn offers_better(network: Network, link: Size) -> Bool {
   first.root != second.root or (first.cost - second.cost).abs() > network.links[link].cost
 }
 
+// The hop is as cheap a way to the root as the uplink of the node that it leaves, and leads to a
+// lower neighbor, or to the same one by an earlier link.
+fn wins_tie(network: Network, hop: Hop) -> Bool {
+  node = network.source(hop)
+  saved = rank_of(network, node).cost - rank_of(network, network.target(hop)).cost
+  saved == network.links[hop.link].cost
+    and uplink_of(network, node) is some(uplink)
+    and (neighbor_id(network, hop), hop.link) < (neighbor_id(network, uplink), uplink.link)
+}
+
+fn neighbor_id(network: Network, hop: Hop) -> Id { network.nodes[network.target(hop)].switch.id }
+
 // The hops lead from one living node to another, over links that work.
 pub spec fn is_path(network: Network, from: Size, hops: [Hop], to: Size) -> Bool {
   if from >= network.nodes.size or not network.nodes[from].is_up { return false }
@@ -73,6 +88,19 @@ pub proof fn nothing_is_better(network: Network, from: Size, hops: [Hop], to: Si
   if hops.first() is some(hop) {
     nothing_is_better(network, network.target(hop), hops[1..], to)
   }
+}
+
+// Of all the cheapest paths to the root, a node's uplink begins the one through the neighbor with
+// the lowest identifier, and then by the link that comes first.
+pub proof fn ties_go_to_the_lowest(network: Network, from: Size, hops: [Hop], root: Size) {
+  require is_complete(network), root < network.nodes.size, is_path(network, from, hops, root)
+  require hops.size > 0, network.nodes[root].switch.id == rank_of(network, from).root
+  require path_cost(network, hops) == rank_of(network, from).cost
+  claim uplink_of(network, from) is some(uplink)
+    and (network.nodes[network.target(uplink)].switch.id, uplink.link)
+      <= (network.nodes[network.target(hops[0])].switch.id, hops[0].link)
+
+  nothing_is_better(network, network.target(hops[0]), hops[1..], root)
 }
 
 // Each living node's root is alive, and links that carry traffic lead there at the cost it states.

@@ -38,3 +38,25 @@ test "a tree that misses a cheaper path isn't complete" {
   network.set_cut(0, false)
   expect in_use(network).size == 2 and not is_complete(network)
 }
+
+test "a tree that breaks a tie the wrong way isn't complete" {
+  // The first link is the one that should win: by its neighbor, or else by coming first.
+  var network = each(
+    network_of(4, [(1, 3), (0, 1), (0, 2), (2, 3)]),
+    network_of(4, [(3, 1), (0, 1), (0, 2), (3, 2)]),
+    network_of(2, [(0, 1), (1, 0)]),
+  )
+  network.set_cut(0, true)
+  run(edit network, 8)
+  expect is_complete(network)
+  network.set_cut(0, false)
+  expect not is_complete(network)
+  run(edit network, 4)
+  expect is_complete(network) and network.carries_traffic(0)
+}
+
+test "in a tie, a lower neighbor comes before an earlier link" {
+  var network = network_of(4, [(0, 1), (0, 2), (2, 3), (1, 3)])
+  run(edit network, 8)
+  expect is_complete(network) and in_use(network) == [(0, 1), (0, 2), (1, 3)]
+}
