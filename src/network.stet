@@ -33,10 +33,17 @@ pub type Network { pub readonly nodes: List<Node>, pub readonly links: List<Link
   claim every link in @links { is_plugged_in(link, @nodes) }
   claim every node in @nodes { node.exits.size == node.switch.ports.size }
   claim every at, node in @nodes {
-    every hop in node.exits {
-      hop.link < @links.size and @links[hop.link].ends[hop.side].node == at
+    every number, hop in node.exits {
+      hop.link < @links.size
+        and @links[hop.link].ends[hop.side].node == at
+        and @links[hop.link].ends[hop.side].port == number
     }
   }
+  claim every at, link in @links {
+    leads_into(link, Hop { link: at, side: 0 }, @nodes)
+      and leads_into(link, Hop { link: at, side: 1 }, @nodes)
+  }
+  claim every node in @nodes { node.is_up or node.switch.route.uplink is none }
   claim are_ports_distinct(@links)
   claim every link in @links { is_consistent(link, @nodes) }
 
@@ -113,6 +120,12 @@ pub fn Network.target(self, hop: Hop) -> Size {
   claim never panics
 
   @links[hop.link].ends[1 - hop.side].node
+}
+
+// The message that made this hop, and that the port at its far end still holds.
+pub fn Network.heard(self, hop: Hop) -> Message? {
+  end = @links[hop.link].ends[1 - hop.side]
+  @nodes[end.node].switch.ports[end.port].heard
 }
 
 // Whether the link is whole and both its switches are up.

@@ -3,6 +3,7 @@
 import random
 import ./layout { Action, Layout }
 import ./network { Network, Side }
+import ./rest
 import ./switch { Id, Settings, Ticks }
 import ./tree
 
@@ -51,7 +52,7 @@ pub fn run<E>(
   notice: fn(Size, Change) fails E,
   is_traced: Bool = false,
 ) -> Outcome {
-  claim if succeeds and result.settled_at is not none { tree.is_complete(result.network) }
+  claim if succeeds and result.settled_at is not none { rest.is_at_rest(result.network) }
 
   var simulation = Simulation(layout, conditions), events = Deque.of(layout.events)
   last_event_at = layout.events.last()?.tick else 0
@@ -76,12 +77,12 @@ pub fn run<E>(
       notice(now, if is_complete { :tree_complete } else { :tree_broken })
     }
 
-    is_over = match complete_since {
-      some(since) => now - max(since, last_event_at) >= settling_time(conditions)
-      none => now - last_event_at >= patience(layout, conditions)
+    if complete_since is some(since) {
+      if now - max(since, last_event_at) < settling_time(conditions) { continue }
+      if rest.is_at_rest(simulation.network) { return simulation.outcome(since) }
     }
 
-    if is_over { return simulation.outcome(complete_since) }
+    if now - last_event_at >= patience(layout, conditions) { return simulation.outcome(none) }
   }
 }
 

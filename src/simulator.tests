@@ -99,6 +99,16 @@ test "a run doesn't settle on the wrong side of a tie, when the right side goes 
   expect outcome.settled_at is none or tree_of(outcome.network) == model.final_tree(plan)
 }
 
+test "a run goes on while a change of age is still on its way down a complete tree" {
+  // Switch 3 goes from two hops to one at the same cost, so no rank below it changes.
+  var text = "switch 1 2 3\nlink 1 2\nlink 2 3\nlink 1 3 cost 2\nat 1 cut 1 3\nat 99 mend 1 3\n"
+  for id in 4..=40 { text.add("switch {id}\nlink {id - 1} {id}\n") }
+  outcome = run_quietly(layout.parse(text), clean)
+  since = outcome.settled_at else panic("it didn't settle")
+  expect outcome.ticks > since + settling_time(clean)
+  expect outcome.network.nodes[39].switch.route.age == 38
+}
+
 test "a network that loses every message isn't called settled" {
   outcome = run_quietly(layout.parse("switch 1 2\nlink 1 2"), Conditions { ..clean, loss: 100 })
   expect outcome.settled_at is none and outcome.counts.lost == outcome.counts.sent

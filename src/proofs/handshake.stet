@@ -9,6 +9,14 @@ spec fn is_plugged_in(link: Link, nodes: [Node]) -> Bool {
   has_port(nodes, link.ends[0]) and has_port(nodes, link.ends[1])
 }
 
+// The port on the hop's side of this link knows where it leads, and what the link costs.
+spec fn leads_into(link: Link, hop: Hop, nodes: [Node]) -> Bool {
+  end = link.ends[hop.side]
+  has_port(nodes, end)
+    and nodes[end.node].exits.get(end.port) == hop
+    and nodes[end.node].switch.ports[end.port].cost == link.cost
+}
+
 spec fn is_same_port(a: End, b: End) -> Bool { a.node == b.node and a.port == b.port }
 
 // No port has two cables in it.
