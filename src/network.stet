@@ -43,6 +43,12 @@ pub type Network { pub readonly nodes: List<Node>, pub readonly links: List<Link
     leads_into(link, Hop { link: at, side: 0 }, @nodes)
       and leads_into(link, Hop { link: at, side: 1 }, @nodes)
   }
+  // A switch's ports are in the order of their links.
+  claim every node in @nodes {
+    every later in 0..node.exits.size {
+      every earlier in 0..later { node.exits[earlier].link <= node.exits[later].link }
+    }
+  }
   claim every node in @nodes { node.is_up or node.switch.route.uplink is none }
   claim are_ports_distinct(@links)
   claim every link in @links { is_consistent(link, @nodes) }
@@ -78,6 +84,23 @@ pub fn Network.is_due(self, link: Size, side: Side) -> Bool {
 // Has the switch at this end speak, and puts a copy in flight for each time in `arrivals`. So an
 // empty list loses the message, and a list of several repeats it.
 pub fn Network.send(edit self, link: Size, side: Side, arrivals: [Int]) {
+  // Nothing changes but the sender's note of what it said, and the inbox at the far end.
+  claim has_same_wiring(old self, self)
+  claim every at, node in old @nodes { @nodes[at].switch.has_only_spoken(node.switch) }
+  claim every at, was in old @links {
+    (at == link or @links[at].ends[1 - side].inbox == was.ends[1 - side].inbox)
+      and @links[at].ends[side].inbox == was.ends[side].inbox
+  }
+
+  claim every packet in @links[link].ends[1 - side].inbox {
+    from = (old @links)[link].ends[side]
+    (old @links)[link].ends[1 - side].inbox.has(packet)
+      or ((old @nodes)[from.node].is_up
+        and not @links[link].is_cut
+        and packet.message == (old @nodes)[from.node].switch.message(from.port)
+        and arrivals.has(packet.due))
+  }
+
   node = @links[link].ends[side].node
   if not @nodes[node].is_up { return }
   message = @nodes[node].switch.send(@links[link].ends[side].port)
@@ -122,9 +145,12 @@ pub fn Network.target(self, hop: Hop) -> Size {
   @links[hop.link].ends[1 - hop.side].node
 }
 
-// The message that made this hop, and that the port at its far end still holds.
-pub fn Network.heard(self, hop: Hop) -> Message? {
-  end = @links[hop.link].ends[1 - hop.side]
+// The message that the port at this end holds.
+pub fn Network.heard(self, link: Size, side: Side) -> Message? {
+  require link < @links.size
+  claim never panics
+
+  end = @links[link].ends[side]
   @nodes[end.node].switch.ports[end.port].heard
 }
 
@@ -142,6 +168,25 @@ pub fn Network.carries_traffic(self, link: Size) -> Bool {
 
   @is_working(link)
     and @links[link].ends.all(end => @nodes[end.node].switch.is_forwarding(end.port))
+}
+
+// The same switches are up, and joined by the same links, of which the same are cut.
+pub spec fn has_same_wiring(before: Network, after: Network) -> Bool {
+  after.links.size == before.links.size
+    and after.nodes.size == before.nodes.size
+    and (every at, link in before.links {
+      now = after.links[at]
+      now.cost == link.cost
+        and now.is_cut == link.is_cut
+        and now.ends[0].node == link.ends[0].node
+        and now.ends[0].port == link.ends[0].port
+        and now.ends[1].node == link.ends[1].node
+        and now.ends[1].port == link.ends[1].port
+    })
+    and every at, node in before.nodes {
+      now = after.nodes[at]
+      now.is_up == node.is_up and now.exits == node.exits and now.switch.id == node.switch.id
+    }
 }
 
 // A frame can make this hop and then the next: the switch that it reaches sends it on, though never

@@ -37,3 +37,14 @@ test "nor while an old message is in flight" {
   network.deliver(0, 0, 0)
   expect is_at_rest(network)
 }
+
+test "it stays at rest until a link in use has been silent for the whole timeout" {
+  var network = triangle()
+  run(edit network, 5)
+  for _ in 0..6 {
+    network = moves.after(network, :tick(1))
+    expect is_at_rest(network)
+  }
+
+  expect not is_at_rest(moves.after(network, :tick(1)))
+}

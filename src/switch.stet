@@ -75,7 +75,11 @@ pub type Switch {
   pub readonly route: Route,
   pub readonly ports: List<Port>,
 }
-  claim if @route.uplink is some(number) { number < @ports.size }
+  claim match @route.uplink {
+    some(number) => number < @ports.size
+    none => @route.rank.root == @id and @route.rank.cost == 0 and @route.age == 0
+  }
+  claim @route.age <= @settings.max_age
   claim every port in @ports { not @now.is_before(port.proposed) }
 
 pub fn Switch.new(id: Id, settings: Settings) -> Switch {
@@ -123,11 +127,19 @@ pub fn Switch.tick(edit self) {
   claim @now.tick == old @now.tick + 1 and @ports.size == old @ports.size
   claim every number, port in old @ports {
     is_silent = @now.tick - port.heard_at > @settings.timeout
-    @ports[number].heard == if is_silent { none } else { port.heard }
+    @ports[number].heard == (if is_silent { none } else { port.heard })
+      and @ports[number].heard_at == port.heard_at
   }
 
   claim is_founded(@route, @id, @ports, @settings.max_age)
   claim is_unbeaten(@route, @id, @ports, @settings.max_age)
+
+  // A route that's still the best is kept, and so are the proposals that were made for it.
+  claim if is_founded(old @route, @id, @ports, @settings.max_age)
+      and is_unbeaten(old @route, @id, @ports, @settings.max_age) {
+    @route == old @route
+      and every number, port in old @ports { @ports[number].proposed == port.proposed }
+  }
 
   @now.tick += 1
   for edit port in @ports {
@@ -168,7 +180,7 @@ fn Switch.agreement(self, number: Size) -> Stamp? {
   if @proposal(number).fits(message.proposal) { message.proposal.made } else { none }
 }
 
-fn Switch.message(self, number: Size) -> Message {
+pub fn Switch.message(self, number: Size) -> Message {
   Message {
     sender: @id,
     sent: @now,
@@ -239,6 +251,17 @@ pub spec fn Switch.follows(self, earlier: Switch) -> Bool {
         or earlier.ports[number].proposed.is_before(@ports[number].proposed))
       and (@ports[number].heard is none or @ports[number].heard == earlier.ports[number].heard)
   }
+}
+
+// The switch is as it was, but for what its ports last said.
+pub spec fn Switch.has_only_spoken(self, earlier: Switch) -> Bool {
+  @settings == earlier.settings
+    and @now == earlier.now
+    and @route == earlier.route
+    and @ports.size == earlier.ports.size
+    and every number, port in earlier.ports {
+      @ports[number] == Port { ..port, said: @ports[number].said }
+    }
 }
 
 // Word that isn't too old to pass on, and doesn't lead straight back through this switch.
