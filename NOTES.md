@@ -8,6 +8,10 @@
 - **May a switch be told how large the network is?** Word of a root ages by one each time that it's
   passed on, and is dropped at a limit that every switch is set up with. The simulator sets that to
   the longest path that the layout could have, so no layout is too large for it.
+- **When has a network that loses messages settled?** With any loss at all, every link times out in
+  the end, so no tree lasts for ever. Here it has settled if only a timeout could change its tree,
+  and on average the next one is at least 100,000 hellos away. So with the default timers, a handful
+  of switches is reported as not settled from about `--loss 50`, and a thousand from about 36.
 
 ## Rules that must always hold
 
@@ -32,7 +36,10 @@
   on again. Crashing one that's down, or cutting or mending a link twice, changes nothing.
 - `--crashes` begins after the layout's last event, and picks only switches that are up then. Each
   comes back within twice the timeout, so the final tree is the same as without it.
-- A run has settled once the tree has stayed complete for `delay + timeout + 1` ticks after the last
-  event. It gives up if the tree isn't complete after 10 times that, plus `4 * (hello + delay)` ticks
-  for each switch.
+- A run ends once the tree has stayed complete for `delay + timeout + 1` ticks after the last event,
+  and every message that's held or in flight is up to date. It gives up if that isn't in sight after
+  10 times as long, plus `4 * (hello + delay)` ticks for each switch.
+- A tree that's right but wouldn't last is shown, and reported as not settled, with exit code 1.
+- "Settled at tick N" tells since when the tree has been complete. That can be before an event that
+  left it complete, such as the crash of a leaf.
 - The same layout, options and seed always give the same output.

@@ -4,10 +4,11 @@
 import cli
 import io
 import system
+import ./conditions { Conditions, Percent }
 import ./layout
 import ./outages
 import ./report
-import ./simulator { Conditions, Percent }
+import ./simulator
 import ./switch { Ticks }
 
 // Simulates a layout of switches, and shows which links carry traffic.
@@ -54,7 +55,7 @@ fn simulate_and_print(plan: layout.Layout, options: Options) -> Bool {
       is_traced: options.trace,
     )
     print(report.summary(plan, outcome))
-    is_settled = outcome.settled_at is not none
+    is_settled = outcome.verdict is :settled(_)
   })
 
   is_settled

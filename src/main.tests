@@ -96,6 +96,18 @@ test "a network that doesn't settle exits with 1" with scenarios {
   })
 }
 
+test "so does one whose tree wouldn't last" with scenarios {
+  with_tool(() => {
+    result =
+      run_command(each("- --hello 62 --loss 0", "- --loss 80"), input: "switch 1 2\nlink 1 2")
+    expect result.exit_code == 1 and not result.stdout.contains("Settled")
+    expect result.stdout.ends_with(
+      " ticks, since links in use will keep timing out and breaking this tree. "
+        + "Try a longer --timeout or a shorter --hello.\n"
+    )
+  })
+}
+
 fn refusal(message: Str) -> CommandResult {
   CommandResult { exit_code: 2, stderr: "linktree: {message}\n" }
 }

@@ -80,9 +80,16 @@ fn link_state(network: Network, link: Size) -> Str {
 }
 
 fn verdict(outcome: Outcome) -> Text {
-  tick = outcome.settled_at
-    else return "NOT SETTLED after {outcome.ticks} ticks, so the tables show only the last moment. "
+  :settled(tick) = outcome.verdict else {
+    why = if outcome.verdict is :fragile {
+      "since links in use will keep timing out and breaking this tree"
+    } else {
+      "so the tables show only the last moment"
+    }
+
+    return "NOT SETTLED after {outcome.ticks} ticks, {why}. "
       + "Try a longer --timeout or a shorter --hello.\n"
+  }
 
   roots = outcome.network.nodes.count(node => node.is_up and node.switch.route.uplink is none)
   if roots == 0 { return "Every switch is down.\n" }

@@ -1,22 +1,12 @@
 // Runs a layout tick by tick, over links that lose, delay and repeat messages. The same seed always
 // gives the same run.
 import random
+import ./conditions { Conditions, Percent }
 import ./layout { Action, Layout }
 import ./network { Network, Side }
 import ./rest
-import ./switch { Id, Settings, Ticks }
+import ./switch { Id, Settings }
 import ./tree
-
-pub type Percent = Int where 0 <= it <= 100
-
-pub data Conditions {
-  loss: Percent,    // The chance that a message is lost.
-  repeat: Percent,  // The chance that one which isn't lost arrives twice.
-  delay: Ticks,     // Each copy takes from one tick to this many.
-  hello: Ticks,
-  timeout: Ticks,
-  seed: Int,
-}
 
 pub data Counts { sent: Size = 0, lost: Size = 0, repeated: Size = 0 }
 
@@ -29,13 +19,12 @@ pub type Change =
   | link_opened(Size)
   | link_closed(Size)
 
-pub data Outcome {
-  network: Network,
-  ticks: Size,
-  // The tick since which the tree has been complete, or none if the run gave up.
-  settled_at: Size?,
-  counts: Counts,
-}
+pub type Verdict =
+  | settled(since: Size)  // The tree has been complete since this tick, and will last.
+  | fragile               // It came to rest, but a link in use is too likely to time out.
+  | gave_up
+
+pub data Outcome { network: Network, ticks: Size, verdict: Verdict, counts: Counts }
 
 type Simulation {
   conditions: Conditions,
@@ -52,14 +41,14 @@ pub fn run<E>(
   notice: fn(Size, Change) fails E,
   is_traced: Bool = false,
 ) -> Outcome {
-  claim if succeeds and result.settled_at is not none { rest.is_at_rest(result.network) }
+  claim if succeeds and result.verdict is not :gave_up { rest.is_at_rest(result.network) }
+  claim if succeeds and result.verdict is :settled(_) { will_last(result.network, conditions) }
 
   var simulation = Simulation(layout, conditions), events = Deque.of(layout.events)
   last_event_at = layout.events.last()?.tick else 0
   var complete_since: Size? = none, tracer = Tracer(simulation.network)
   loop {
-    simulation.now += 1
-    now = simulation.now
+    now = simulation.now + 1
     while events.first() is some(event) and event.tick <= now {
       simulation.apply(event.action)
       notice(now, :event(event.action))
@@ -79,11 +68,19 @@ pub fn run<E>(
 
     if complete_since is some(since) {
       if now - max(since, last_event_at) < settling_time(conditions) { continue }
-      if rest.is_at_rest(simulation.network) { return simulation.outcome(since) }
+      if rest.is_at_rest(simulation.network) {
+        is_lasting = will_last(simulation.network, conditions)
+        return simulation.outcome(if is_lasting { :settled(since) } else { :fragile })
+      }
     }
 
-    if now - last_event_at >= patience(layout, conditions) { return simulation.outcome(none) }
+    if now - last_event_at >= patience(layout, conditions) { return simulation.outcome(:gave_up) }
   }
+}
+
+// A network at rest changes only if a link in use times out. Is that rare enough?
+fn will_last(network: Network, conditions: Conditions) -> Bool {
+  conditions.can_sustain(network.tree_size())
 }
 
 // How long a complete tree has to last to count as settled. By then, whatever was in flight when it
@@ -110,8 +107,8 @@ fn Simulation.new(layout: Layout, conditions: Conditions) -> Simulation {
   Simulation { conditions, network, rng: random.new(conditions.seed) }
 }
 
-fn Simulation.outcome(take self, settled_at: Size?) -> Outcome {
-  Outcome { network: @network, ticks: @now, settled_at, counts: @counts }
+fn Simulation.outcome(take self, verdict: Verdict) -> Outcome {
+  Outcome { network: @network, ticks: @now, verdict, counts: @counts }
 }
 
 fn Simulation.apply(edit self, action: Action) {
@@ -128,6 +125,7 @@ fn Simulation.apply(edit self, action: Action) {
 
 // One tick: messages arrive, every switch thinks, and then those with something to say speak.
 fn Simulation.step(edit self) {
+  @now += 1
   for link in 0..@network.links.size {
     for side in 0..2 { @deliver_arrivals(link, side) }
   }

@@ -25,7 +25,7 @@ fn tree_of(network: Network) -> model.Tree {
 
 fn expect_right_tree(layout: Layout, conditions: Conditions) {
   outcome = run_quietly(layout, conditions)
-  expect outcome.settled_at is not none
+  expect outcome.verdict is :settled(_)
   expect tree_of(outcome.network) == model.final_tree(layout)
 }
 
@@ -92,11 +92,18 @@ test "the age limit lets word reach the far end of a chain" {
   expect_right_tree(layout.parse(text), each(clean, stormy))
 }
 
-test "a run doesn't settle on the wrong side of a tie, when the right side goes unheard" {
+test "a run doesn't come to rest on the wrong side of a tie, when the right side goes unheard" {
   plan = layout.parse("switch 1 2 3 4\nlink 1 2\nlink 1 3\nlink 2 4\nlink 3 4")
-  conditions = Conditions { loss: 90, repeat: 10, delay: 5, hello: 3, timeout: 60, seed: 112 }
-  outcome = run_quietly(plan, conditions)
-  expect outcome.settled_at is none or tree_of(outcome.network) == model.final_tree(plan)
+  var rested = 0
+  for seed in 100..130 {
+    conditions = Conditions { loss: 90, repeat: 10, delay: 5, hello: 3, timeout: 60, seed }
+    outcome = run_quietly(plan, conditions)
+    if outcome.verdict is :gave_up { continue }
+    expect outcome.verdict is :fragile and tree_of(outcome.network) == model.final_tree(plan)
+    rested += 1
+  }
+
+  expect rested > 0
 }
 
 test "a run goes on while a change of age is still on its way down a complete tree" {
@@ -104,14 +111,14 @@ test "a run goes on while a change of age is still on its way down a complete tr
   var text = "switch 1 2 3\nlink 1 2\nlink 2 3\nlink 1 3 cost 2\nat 1 cut 1 3\nat 99 mend 1 3\n"
   for id in 4..=40 { text.add("switch {id}\nlink {id - 1} {id}\n") }
   outcome = run_quietly(layout.parse(text), clean)
-  since = outcome.settled_at else panic("it didn't settle")
+  :settled(since) = outcome.verdict else panic("it didn't settle")
   expect outcome.ticks > since + settling_time(clean)
   expect outcome.network.nodes[39].switch.route.age == 38
 }
 
 test "a network that loses every message isn't called settled" {
   outcome = run_quietly(layout.parse("switch 1 2\nlink 1 2"), Conditions { ..clean, loss: 100 })
-  expect outcome.settled_at is none and outcome.counts.lost == outcome.counts.sent
+  expect outcome.verdict is :gave_up and outcome.counts.lost == outcome.counts.sent
 }
 
 test "nor is one whose links keep timing out between hellos" {
@@ -119,7 +126,45 @@ test "nor is one whose links keep timing out between hellos" {
   var changes = List<Change>()
   outcome =
     run(layout.parse("switch 1 2\nlink 1 2"), conditions, (_, change) => changes.push(change))
-  expect outcome.settled_at is none and changes.has(:tree_complete)
+  expect outcome.verdict is :gave_up and changes.has(:tree_complete)
+}
+
+test "nor is one that's at rest for now, but whose next hello may be too late" {
+  conditions = Conditions {
+    loss: 0,
+    repeat: 10,
+    delay: 5,
+    hello: each(57..=62),
+    timeout: 60,
+    seed: 1,
+  }
+
+  expect run_quietly(layout.parse("switch 1 2\nlink 1 2"), conditions).verdict is not :settled(_)
+}
+
+test "a settled network that's run on keeps its tree, whatever its timers are" (seed: u32) {
+  var rng = random.new(seed)
+  plan = random_layout(edit rng)
+  delay = rng.between(1, 6)
+  hello = rng.between(1, 12)
+
+  // This is within a few ticks of the shortest timeout that would do, on either side.
+  timeout = max(hello + delay + rng.between(-4, 2), 1)
+  conditions = Conditions { loss: 0, repeat: 20, delay, hello, timeout, seed }
+  outcome = run_quietly(plan, conditions)
+  has_links_in_use = not model.final_tree(plan).links.is_empty()
+  if has_links_in_use {
+    expect (outcome.verdict is :settled(_)) == (timeout >= hello + delay - 1)
+  }
+
+  if outcome.verdict is :settled(_) {
+    var simulation = Simulation { conditions, network: outcome.network, rng, now: outcome.ticks }
+    tree_then = tree_of(simulation.network)
+    for _ in 0..200 {
+      simulation.step()
+      expect tree_of(simulation.network) == tree_then
+    }
+  }
 }
 
 test "a run waits for its last event, and tells what happened when" {
@@ -133,7 +178,7 @@ test "a run waits for its last event, and tells what happened when" {
     (90, :tree_broken),
     (92, :tree_complete),  // A hello arrives at 90, and the handshake takes two more ticks.
   ]
-  expect outcome.settled_at == 92 and outcome.ticks == 92 + 12
+  expect outcome.verdict == :settled(92) and outcome.ticks == 92 + 12
 }
 
 test "messages are lost, repeated and delayed as the conditions say" {
