@@ -45,6 +45,25 @@ pub spec fn is_aged(network: Network, lost: Lost, age: Int) -> Bool {
     }
 }
 
+// None of those nodes that's up follows the root or holds word of it, and none is on its way to
+// them.
+pub spec fn is_gone(network: Network, lost: Lost) -> Bool {
+  (every at, node in network.nodes {
+    if lost.nodes.has(at) and node.is_up {
+      node.switch.route.rank.root != lost.root and every port in node.switch.ports {
+        not (port.heard is some(message) and tells_of(message, lost))
+      }
+    }
+  })
+    and every link in network.links {
+      every end in link.ends {
+        every packet in end.inbox {
+          not (lost.nodes.has(end.node) and tells_of(packet.message, lost))
+        }
+      }
+    }
+}
+
 // Whatever happens, short of the root's return, word of it can only get older or go. A switch that
 // follows it after a tick has it older than the youngest word that there was.
 pub proof fn only_gets_older(network: Network, move: Move, lost: Lost, age: Int) {
@@ -59,4 +78,13 @@ pub proof fn only_gets_older(network: Network, move: Move, lost: Lost, age: Int)
       route.rank.root != lost.root or age < route.age <= next.nodes[at].switch.settings.max_age
     }
   }
+}
+
+// Every node has lost a root that's down, however they're cabled.
+pub proof fn a_dead_root_is_cut_off(network: Network, lost: Lost) {
+  require every at, node in network.nodes {
+    lost.nodes.has(at) and not (node.is_up and node.switch.id == lost.root)
+  }
+
+  claim is_cut_off(network, lost)
 }

@@ -1,12 +1,15 @@
 // Runs a layout tick by tick, over links that lose, delay and repeat messages. The same seed always
 // gives the same run.
 import random
+import ./aging { Lost, is_cut_off, is_gone, tells_of }
 import ./conditions { Conditions, Percent }
 import ./layout { Action, Layout }
-import ./network { Network, Side }
+import ./network { End, Network, Node, Side, has_same_wiring }
 import ./rest
-import ./switch { Id, Settings }
+import ./switch { Id, Settings, is_founded }
 import ./tree
+
+part proofs/expiry
 
 pub data Counts { sent: Size = 0, lost: Size = 0, repeated: Size = 0 }
 
@@ -33,6 +36,15 @@ type Simulation {
   now: Size = 0,
   counts: Counts = Counts {},
 }
+  claim every node in @network.nodes {
+    node.switch.settings.timeout == @conditions.timeout
+      and node.switch.settings.max_age < @network.nodes.size
+  }
+  claim every link in @network.links {
+    every end in link.ends {
+      every packet in end.inbox { packet.due <= @now + @conditions.delay }
+    }
+  }
 
 // Runs through the layout's events, and on until the network settles or has had ample time to.
 pub fn run<E>(
@@ -123,24 +135,119 @@ fn Simulation.apply(edit self, action: Action) {
   }
 }
 
-// One tick: messages arrive, every switch thinks, and then those with something to say speak.
-fn Simulation.step(edit self) {
-  @now += 1
-  for link in 0..@network.links.size {
-    for side in 0..2 { @deliver_arrivals(link, side) }
+// Runs some ticks with no events. From any state, and whatever the dice do, `delay + timeout` ticks
+// for each switch are enough for all word of a lost root to be gone.
+fn Simulation.wait(edit self, ticks: Size) {
+  claim every lost: Lost {
+    if is_cut_off(old @network, lost)
+        and ticks >= old @network.nodes.size * (@conditions.delay + @conditions.timeout) {
+      is_gone(@network, lost)
+    }
   }
 
-  for node in 0..@network.nodes.size { @network.tick(node) }
-  for link in 0..@network.links.size {
-    for side in 0..2 {
-      if @network.is_due(link, side) { @send(link, side) }
+  for done in 0..ticks {
+    invariant @now == old @now + done
+    invariant every lost: Lost {
+      if is_cut_off(old @network, lost) { is_fading(self, watch_from(old self, lost), @now) }
     }
+
+    @step()
+  }
+}
+
+// One tick: messages arrive, every switch thinks, and then those with something to say speak.
+fn Simulation.step(edit self) {
+  claim @now == old @now + 1
+  claim every watch: Watch {
+    if is_fading(old self, watch, old @now) { is_fading(self, watch, @now) }
+  }
+
+  @now += 1
+  @deliver_all()
+  @tick_all()
+  @send_all()
+}
+
+fn Simulation.deliver_all(edit self) {
+  claim every watch: Watch {
+    if is_fading(old self, watch, @now - 1) { is_fading(self, watch, @now - 1) }
+  }
+
+  claim has_nothing_due(self)
+
+  for link in 0..@network.links.size {
+    invariant @network.links.size == old @network.links.size
+    invariant every watch: Watch {
+      if is_fading(old self, watch, @now - 1) { is_fading(self, watch, @now - 1) }
+    }
+
+    invariant every done in 0..link {
+      is_waiting(@network.links[done].ends[0], @now)
+        and is_waiting(@network.links[done].ends[1], @now)
+    }
+
+    @deliver_arrivals(link, 0)
+    @deliver_arrivals(link, 1)
+  }
+}
+
+fn Simulation.tick_all(edit self) {
+  claim every watch: Watch {
+    if is_fading(old self, watch, @now - 1) and has_nothing_due(old self) {
+      is_fading(self, watch, @now)
+    }
+  }
+
+  for node in 0..@network.nodes.size {
+    invariant identical(@network.links, old @network.links)
+    invariant @network.nodes.size == old @network.nodes.size
+    invariant every at, was in old @network.nodes {
+      if at < node {
+        has_ticked(was, @network.nodes[at])
+      } else {
+        identical(was, @network.nodes[at])
+      }
+    }
+
+    @network.tick(node)
+  }
+}
+
+fn Simulation.send_all(edit self) {
+  claim every watch: Watch {
+    if is_fading(old self, watch, @now) { is_fading(self, watch, @now) }
+  }
+
+  for link in 0..@network.links.size {
+    invariant every watch: Watch {
+      if is_fading(old self, watch, @now) { is_fading(self, watch, @now) }
+    }
+
+    if @network.is_due(link, 0) { @send(link, 0) }
+    if @network.is_due(link, 1) { @send(link, 1) }
   }
 }
 
 fn Simulation.deliver_arrivals(edit self, link: Size, side: Side) {
+  claim every watch: Watch {
+    if is_fading(old self, watch, @now - 1) { is_fading(self, watch, @now - 1) }
+  }
+
+  claim is_waiting(@network.links[link].ends[side], @now)
+  claim has_same_other_inboxes(old @network, @network, link, side)
+
   // This goes backward because each delivery moves the last packet into the gap.
   for position in reverse 0..@network.links[link].ends[side].inbox.size {
+    invariant has_same_other_inboxes(old @network, @network, link, side)
+    invariant position <= @network.links[link].ends[side].inbox.size
+    invariant every at, packet in @network.links[link].ends[side].inbox {
+      at < position or packet.due > @now
+    }
+
+    invariant every watch: Watch {
+      if is_fading(old self, watch, @now - 1) { is_fading(self, watch, @now - 1) }
+    }
+
     if @network.links[link].ends[side].inbox[position].due <= @now {
       @network.deliver(link, side, position)
     }
@@ -148,6 +255,10 @@ fn Simulation.deliver_arrivals(edit self, link: Size, side: Side) {
 }
 
 fn Simulation.send(edit self, link: Size, side: Side) {
+  claim every watch: Watch {
+    if is_fading(old self, watch, @now) { is_fading(self, watch, @now) }
+  }
+
   @counts.sent += 1
   if @happens(@conditions.loss) {
     @counts.lost += 1

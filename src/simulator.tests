@@ -81,6 +81,16 @@ test "word of a dead root ages out of a mesh, in which every survivor repeats it
   expect_right_tree(layout.parse(text), Conditions { ..each(clean, stormy), seed: each(0..10) })
 }
 
+test "word of a dead root is gone in the proved time, even if most messages are lost" (seed: u32) {
+  conditions = Conditions { loss: 60, repeat: 50, delay: 12, hello: 1, timeout: 20, seed }
+  plan = layout.parse("switch 1 2 3 4\nlink 1 2\nlink 2 3\nlink 3 4\nlink 4 2")
+  var simulation = Simulation(plan, conditions)
+  while simulation.network.nodes.any(node => node.switch.route.rank.root != 1) { simulation.step() }
+  simulation.apply(:crash(0))
+  simulation.wait(4 * (12 + 20))
+  expect simulation.network.nodes[1..].all(node => node.switch.route.rank.root != 1)
+}
+
 test "stale word in a cheap ring soon gives way to a very costly spare link" {
   ring = "switch 1 2 3 4\nlink 1 2\nlink 2 3\nlink 3 4\nlink 4 2\nlink 1 4 cost 4294967295\n"
   expect_right_tree(layout.parse("{ring}at 100 cut 1 2"), each(clean, stormy))

@@ -80,7 +80,12 @@ pub type Switch {
     none => @route.rank.root == @id and @route.rank.cost == 0 and @route.age == 0
   }
   claim @route.age <= @settings.max_age
-  claim every port in @ports { not @now.is_before(port.proposed) }
+  claim every port in @ports {
+    port.heard is none or @now.tick - port.heard_at <= @settings.timeout
+  }
+  claim every port in @ports {
+    not @now.is_before(port.proposed) and port.heard_at <= @now.tick
+  }
 
 pub fn Switch.new(id: Id, settings: Settings) -> Switch {
   Switch { id, settings, now: Stamp { boot: 0, tick: 0 }, route: route_of_root(id), ports: [] }
