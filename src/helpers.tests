@@ -1,11 +1,12 @@
 // Small networks, driven by hand.
+import ./model
 import ./network { Network }
 import ./switch { Settings }
 
-const settings = Settings { hello: 1, timeout: 6, max_age: 3 }
+const brisk = Settings { hello: 1, timeout: 6, max_age: 3 }
 
 // Node n has the identifier n, and every link costs 1.
-pub fn network_of(node_count: Size, links: [(Size, Size)]) -> Network {
+pub fn network_of(node_count: Size, links: [(Size, Size)], settings: Settings = brisk) -> Network {
   var network = Network()
   for id in 0..node_count { network.add_switch(id, settings) }
   for (first, second) in links { network.add_link(first, second, 1) }
@@ -36,4 +37,22 @@ pub fn in_use(network: Network) -> List<(Size, Size)> {
   }
 
   pairs
+}
+
+// Whether there'd be a loop now if ports took any agreement as one to their current proposal. A
+// test that never gets here hasn't tried the rule about names.
+pub fn is_saved_by_names(network: Network) -> Bool {
+  var pairs = List<(Size, Size)>()
+  for at, link in network.links {
+    is_fooled = link.ends.all(end => {
+      switch = network.nodes[end.node].switch
+      switch.ports[end.port].heard is some(message)
+        and message.agrees_to is not none
+        and switch.proposal(end.port).fits(message.proposal)
+    })
+
+    if is_fooled and network.is_working(at) { pairs.push((link.ends[0].node, link.ends[1].node)) }
+  }
+
+  model.has_loop(network.nodes.size, pairs)
 }

@@ -1,5 +1,5 @@
 import random
-import ./helpers { in_use, network_of, run, triangle }
+import ./helpers { in_use, is_saved_by_names, network_of, run, triangle }
 import ./model
 
 test "a triangle blocks one link, and uses it while another is cut" {
@@ -61,4 +61,57 @@ test "there's no loop after any step, whatever order things happen in" (seed: u3
   }
 
   expect links_opened > 0  // A network that never forwards would have no loop either.
+}
+
+// The ring 1-2-3 hangs from root 0 by way of switch 4. Its last link is costly, so word of the root
+// goes the long way round to 3, which offers it back to 1.
+fn ring_on_a_tail() -> Network {
+  settings = Settings { hello: 1, timeout: 30, max_age: 8 }
+  var network = network_of(5, [(0, 4), (4, 1), (1, 2), (2, 3)], settings)
+  network.add_link(3, 1, 5)
+  network
+}
+
+// Makes one move at random. What's sent on the stalled hop waits, and the rest mostly arrives at
+// once.
+fn Network.creep(edit self, stalled: Hop, edit rng: random.Rng) {
+  if rng.below(3) == 0 {
+    @tick(rng.below(@nodes.size))
+    return
+  }
+
+  hop = Hop { link: rng.below(@links.size), side: rng.below(2) }
+  @send(hop.link, hop.side, List.filled(rng.between(1, 2), 0))
+  while not @links[hop.link].ends[1 - hop.side].inbox.is_empty() {
+    if rng.below(20) < (if hop == stalled { 20 } else { 1 }) { return }
+    @deliver(hop.link, 1 - hop.side, 0)
+  }
+}
+
+// Moves that are all equally likely almost never leave an agreement in place for long enough to
+// close a ring. So here one hop of the ring stalls, while the root comes and goes.
+test "there's no loop when stale word meets an old agreement" (seed: u32) {
+  var rng = random.new(seed), network = ring_on_a_tail(), close_calls = 0
+  for _ in 0..2000 {
+    run(edit network, 15)
+    stalled = Hop { link: rng.between(2, 4), side: rng.below(2) }
+    network.restart(0)
+    for has_root in [true, false] {
+      if not has_root {
+        network.crash(0)
+        network.crash(4)  // It forgets the root, and says so at once.
+        network.restart(4)
+      }
+
+      for _ in 0..rng.between(50, 250) {
+        network.creep(stalled, edit rng)
+        expect not model.has_loop(5, in_use(network))
+        if is_saved_by_names(network) { close_calls += 1 }
+      }
+    }
+
+    if close_calls > 0 { break }
+  }
+
+  expect close_calls > 0
 }

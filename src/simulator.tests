@@ -1,3 +1,4 @@
+import ./helpers
 import ./layout { Cable, Event }
 import ./model
 import ./switch { Id }
@@ -70,6 +71,38 @@ test "a trace never shows a loop, and ends at the model's tree" (seed: u32) {
   })
 
   expect open.sorted() == model.final_tree(plan).links
+}
+
+// Again and again, a root comes and goes, while a link of the ring that hangs from it drops out for
+// a moment. The ends of that link may then hold agreements to proposals that are long gone.
+fn flickering_ring(edit rng: random.Rng) -> Layout {
+  var text = "switch 0 1 2 3 4\nlink 0 4\nlink 4 1\nlink 1 2\nlink 2 3\nlink 3 1 cost 5\n"
+  text.add("switch 5 6\n")  // These only raise the age limit, so that word can get round the ring.
+  for start in 50..5000 by 50 {
+    cut_at = start + rng.between(3, 5)
+    lost_at = start + rng.between(3, 6)
+    text.add("at {start} restart 0\nat {lost_at} crash 0\nat {lost_at} restart 4\n")
+    text.add("at {cut_at} cut 1 2\nat {cut_at + rng.between(4, 8)} mend 1 2\n")
+  }
+
+  layout.parse(text) catch e { panic("{e.message}") }
+}
+
+test "there's no loop at any tick when a flickering link keeps old agreements" (seed: u32) {
+  var rng = random.new(seed), close_calls = 0
+  plan = flickering_ring(edit rng)
+  var simulation = Simulation(plan, Conditions { ..clean, loss: 3, hello: 7, timeout: 25, seed })
+  for event in plan.events {
+    while simulation.now + 1 < event.tick {
+      simulation.step()
+      expect not model.has_loop(plan.ids.size, helpers.in_use(simulation.network))
+      if helpers.is_saved_by_names(simulation.network) { close_calls += 1 }
+    }
+
+    simulation.apply(event.action)
+  }
+
+  expect close_calls > 0
 }
 
 test "word of a dead root ages out of a mesh, in which every survivor repeats it" {
