@@ -37,6 +37,10 @@ fn read_layout(file: cli.FileOrDash) -> layout.Layout {
 
 // Prints the run as it goes, and returns whether the network settled.
 fn simulate_and_print(plan: layout.Layout, options: Options) -> Bool {
+  claim if succeeds and result {
+    any simulator.run(_, _, _, _) returned outcome { outcome.verdict is :settled(_) }
+  }
+
   conditions = Conditions {
     loss: options.loss,
     repeat: options.repeat,
@@ -66,6 +70,9 @@ fn complain(exit_code: u8, message: Str) -> u8 {
 }
 
 fn main() -> u8 {
+  // `cli.report` gives 0 for --help.
+  claim if result == 0 { simulate_and_print returned true or cli.report called }
+
   options = cli.read<Options>("linktree") catch e { return cli.report(e) }
   var plan = read_layout(options.file) catch e {
     return match e {

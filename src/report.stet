@@ -80,6 +80,8 @@ fn link_state(network: Network, link: Size) -> Str {
 }
 
 fn verdict(outcome: Outcome) -> Text {
+  claim result.starts_with("NOT SETTLED") == (outcome.verdict is not :settled(_))
+
   :settled(tick) = outcome.verdict else {
     why = if outcome.verdict is :fragile {
       "since links in use will keep timing out and breaking this tree"

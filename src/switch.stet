@@ -185,7 +185,11 @@ fn Switch.agreement(self, number: Size) -> Stamp? {
   if @proposal(number).fits(message.proposal) { message.proposal.made } else { none }
 }
 
+// What this port would say now.
 pub fn Switch.message(self, number: Size) -> Message {
+  require number < @ports.size
+  claim never panics
+
   Message {
     sender: @id,
     sent: @now,
