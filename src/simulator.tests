@@ -185,6 +185,14 @@ test "nor is one that's at rest for now, but whose next hello may be too late" {
   expect run_quietly(layout.parse("switch 1 2\nlink 1 2"), conditions).verdict is not :settled(_)
 }
 
+test "each link in use adds to the risk of a timeout, and a spare one doesn't" {
+  conditions = Conditions { loss: 50, repeat: 10, delay: 5, hello: 3, timeout: 60, seed: 1 }
+  triangle = layout.parse("switch 1 2 3\nlink 1 2\nlink 2 3\nlink 3 1")
+  chain = layout.parse("switch 1 2 3 4\nlink 1 2\nlink 2 3\nlink 3 4")
+  expect run_quietly(triangle, conditions).verdict is :settled(_)
+  expect run_quietly(chain, conditions).verdict is :fragile
+}
+
 test "a settled network that's run on keeps its tree, whatever its timers are" (seed: u32) {
   var rng = random.new(seed)
   plan = random_layout(edit rng)
