@@ -11,7 +11,7 @@
 - **When has a network that loses messages settled?** With any loss at all, every link times out in
   the end, so no tree lasts for ever. Here it has settled if only a timeout could change its tree,
   and on average the next one is at least 100,000 hellos away. So with the default timers, a handful
-  of switches is reported as not settled from about `--loss 50`, and a thousand from about 36.
+  of switches is reported as not settled from about `--loss 50`, and a thousand from about 37.
 
 ## Rules that must always hold
 
@@ -21,14 +21,14 @@
 3. Word of a root that has vanished ages out, even if the survivors keep repeating it to each other.
 4. Each connected group settles on its living switch with the lowest identifier as root.
 5. Once settled, each switch's cheapest path to its root carries traffic, and every other link is
-   blocked.
+   blocked at both ends.
 6. The installer is never told that a network has settled when it hasn't.
 
 ## Other rules
 
 - Between paths of equal cost, the neighbor with the lowest identifier wins, and then the link that
   comes first in the layout.
-- A spare link is blocked at both ends. A cable from a switch to itself is allowed, and stays blocked.
+- A cable from a switch to itself is allowed, and stays blocked.
 - Identifiers run from 0 to 2^63 - 1. Costs and ticks run from 1 to 2^32 - 1.
 - Switches aren't told of a cut or a crash, and only notice the silence. Messages that a switch sent
   before it crashed still arrive.

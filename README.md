@@ -43,23 +43,56 @@ So recovery from the loss of a root can take time in proportion to the number of
 default options, a grid of 25 takes about 200 ticks, and one of 1,024 about 4,400, which is two
 seconds of simulation. One of 4,900 takes half a minute.
 
+## What "Settled" means
+
+Three things have to hold. If one doesn't, the run says NOT SETTLED.
+
+1. The tree is *complete*: each switch has the right root and uplink, and that link carries traffic.
+2. The network is *at rest*: every message that's held or in flight is up to date.
+3. The tree will *last*: given the timers, the delay and the loss, a timeout on a link in use is on
+   average at least 100,000 hellos away. With no loss, `hello + delay - 1 <= timeout` is enough.
+
 ## What's proved
+
+All of it takes each switch's step to change its ports at once, the boot count to survive a crash,
+and messages not to be forged or garbled. It's about steps that finish: that nothing panics isn't
+proved.
 
 - **There's never a forwarding loop.** That holds for any layout and after every step, whatever is
   lost, delayed, repeated, reordered, cut or crashed, and however the switches' clocks drift
-  (`never_loops` in src/network.stet). It takes each switch's step to change its ports at once, the
-  boot count to survive a crash, and messages not to be forged or garbled.
+  (`never_loops` in src/network.stet).
 - A port forwards only while it holds a message from its neighbor that agrees to its current proposal
   by name. A changed proposal always gets a later name, even after a crash.
-- At each tick, a switch takes the lowest root and the cheapest path on offer. It leaves out word
-  that has timed out or is too old, and word that leads straight back through itself.
-- A switch passes on word of another root one older than it heard it, and never past the age limit.
-- When a run ends as settled, each switch that's up has the lowest living switch that it can reach as
-  its root, and links that carry traffic lead there by a cheapest path (src/tree.stet).
+- At each tick, a switch takes the lowest root and the cheapest path on offer, and breaks a tie by the
+  lowest neighbor and then the first port. It leaves out word that has timed out or is too old, and
+  word that leads straight back through itself.
+- **Word of a lost root ages out,** whether the root died or a cut parted a group from it.
+  - Until the root is back in reach, the youngest word of it among those who lost it never gets
+    younger, whatever happens in whatever order. That counts routes, held messages and those in
+    flight (`only_gets_older` in src/aging.stet).
+  - In the simulator, all of it is gone after `delay + timeout` ticks for each switch in the layout,
+    at any rate of loss, if no event comes in between (`Simulation.wait` in src/simulator.stet).
+- **A run is called settled only if its network is at rest.** That's checked at the end of every run.
+  What's proved is that the check is made, that the verdict's line and the exit code follow it, and
+  that passing it means all of this:
+  - Each switch that's up has the lowest living switch that it can reach as its root. Links that
+    carry traffic lead there by a cheapest path, and ties go to the lowest neighbor and then the
+    first link (src/tree.stet).
+  - Each uplink forwards at both ends, and every other link is blocked at both ends
+    (`other_links_are_blocked` in src/rest.stet).
+  - It stays that way, with the same routes and the same ports forwarding, until there's an event or
+    a link in use is silent for a whole timeout (`stays_at_rest`).
 
 ## What's only tested
 
-- **That a network does settle,** which includes word of a dead root being gone in the end. Random
-  layouts and failures are compared with a plain shortest-path search, ties included. Each run also
-  checks its own result, and says so if it didn't settle, as when nearly every message is lost.
-- Reading the layout and the options, the rates of the simulated faults, and the printed report.
+- **That a network does settle.** Random layouts and failures are compared with a plain shortest-path
+  search, ties included. A run that doesn't settle says so.
+- **That such a silence is rare.** Every run that's called settled has passed an estimate of how often
+  it would come (src/conditions.stet), but the estimate isn't proved. It's compared with the breaks
+  counted on a simulated link, and settled networks with no loss are run on to see that they hold.
+- That the simulated network is the layout's, and that its events happen when the layout says.
+- Reading the layout and the options, the rates of the simulated faults, and the rest of the report,
+  including the tick that it names.
+
+Random tests also look for loops. Two of them steer toward a ring that only an agreement's name keeps
+open, and fail if they never get there.

@@ -23,7 +23,7 @@ pub type Change =
   | link_closed(Size)
 
 pub type Verdict =
-  | settled(since: Size)  // The tree has been complete since this tick, and will last.
+  | settled(since: Size)  // The tree has been complete since this tick, and should last.
   | fragile               // It came to rest, but a link in use is too likely to time out.
   | gave_up
 
@@ -95,8 +95,8 @@ fn will_last(network: Network, conditions: Conditions) -> Bool {
   conditions.can_sustain(network.tree_size())
 }
 
-// How long a complete tree has to last to count as settled. By then, whatever was in flight when it
-// formed has arrived, and has timed out unless it was renewed.
+// How long a complete tree has to last before the run may end. By then, whatever was in flight when
+// it formed has arrived, and has timed out unless it was renewed.
 fn settling_time(conditions: Conditions) -> Int { conditions.delay + conditions.timeout + 1 }
 
 // How long after the last event a run gives up. Stale word takes up to one exchange per switch to
