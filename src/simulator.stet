@@ -176,11 +176,6 @@ fn Simulation.deliver_all(edit self) {
   claim has_nothing_due(self)
 
   for link in 0..@network.links.size {
-    invariant @network.links.size == old @network.links.size
-    invariant every watch: Watch {
-      if is_fading(old self, watch, @now - 1) { is_fading(self, watch, @now - 1) }
-    }
-
     invariant every done in 0..link {
       is_waiting(@network.links[done].ends[0], @now)
         and is_waiting(@network.links[done].ends[1], @now)
@@ -199,8 +194,6 @@ fn Simulation.tick_all(edit self) {
   }
 
   for node in 0..@network.nodes.size {
-    invariant identical(@network.links, old @network.links)
-    invariant @network.nodes.size == old @network.nodes.size
     invariant every at, was in old @network.nodes {
       if at < node {
         has_ticked(was, @network.nodes[at])
@@ -219,10 +212,6 @@ fn Simulation.send_all(edit self) {
   }
 
   for link in 0..@network.links.size {
-    invariant every watch: Watch {
-      if is_fading(old self, watch, @now) { is_fading(self, watch, @now) }
-    }
-
     if @network.is_due(link, 0) { @send(link, 0) }
     if @network.is_due(link, 1) { @send(link, 1) }
   }
@@ -238,8 +227,6 @@ fn Simulation.deliver_arrivals(edit self, link: Size, side: Side) {
 
   // This goes backward because each delivery moves the last packet into the gap.
   for position in reverse 0..@network.links[link].ends[side].inbox.size {
-    invariant has_same_other_inboxes(old @network, @network, link, side)
-    invariant position <= @network.links[link].ends[side].inbox.size
     invariant every at, packet in @network.links[link].ends[side].inbox {
       at < position or packet.due > @now
     }

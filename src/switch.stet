@@ -236,8 +236,9 @@ fn best_route(id: Id, ports: [Port], max_age: Size) -> Route {
 
   var best = route_of_root(id), best_sender = id
   for number, port in ports {
+    // `best` is the right choice among the ports so far.
     invariant is_founded(best, id, ports[..number], max_age)
-    invariant is_unbeaten(best, id, ports[..number], max_age)
+      and is_unbeaten(best, id, ports[..number], max_age)
     invariant if best.uplink is some(uplink) { ports[uplink].heard?.sender == best_sender }
 
     message = port.heard else continue

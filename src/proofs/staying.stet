@@ -80,8 +80,7 @@ proof fn holds_the_truth(network: Network, node: Size, number: Size) {
   }
 
   hop = network.nodes[node].exits[number]
-  prove is_quiet(network, Hop { link: hop.link, side: 1 - hop.side }) by { cases hop.side }
-  prove network.heard(hop.link, hop.side) == network.nodes[node].switch.ports[number].heard
+  prove is_quiet(network, Hop { link: hop.link, side: 1 - hop.side })
 }
 
 proof fn tick_leaves_the_tree(network: Network, node: Size) {
@@ -131,12 +130,6 @@ proof fn same_ports_forward(network: Network, next: Network) {
   claim is_same_tree(network, next)
   claim has_same_links_in_use(network, next)
 
-  prove every link in 0..network.links.size {
-    next.carries_traffic(link) == network.carries_traffic(link)
-  } by {
-    same_ends_forward(network, next, link)
-  }
-
   prove every at, node in network.nodes {
     every number, hop in node.exits {
       next.nodes[at].switch.is_forwarding(number) == node.switch.is_forwarding(number)
@@ -166,12 +159,11 @@ proof fn still_at_rest(network: Network, next: Network) {
   require tree.is_complete(next)
   claim is_at_rest(next)
 
-  prove every at in 0..next.nodes.size { has_true_age(next, at) }
-  prove every link in 0..next.links.size { is_quiet(next, Hop { link, side: 0 }) } by {
+  // The same reason serves for both directions of each link.
+  prove every link in 0..next.links.size {
+    is_quiet(next, Hop { link, side: 0 }) and is_quiet(next, Hop { link, side: 1 })
+  } by {
     still_quiet(network, next, Hop { link, side: 0 })
-  }
-
-  prove every link in 0..next.links.size { is_quiet(next, Hop { link, side: 1 }) } by {
     still_quiet(network, next, Hop { link, side: 1 })
   }
 }
@@ -181,13 +173,7 @@ proof fn still_quiet(network: Network, next: Network, hop: Hop) {
   require hop.link < network.links.size
   claim is_quiet(next, hop)
 
-  prove has_no_news(network, next, hop) by { cases hop.side }
-  prove next.is_working(hop.link) == network.is_working(hop.link)
   prove every message: Message {
     is_up_to_date(next, hop, message) == is_up_to_date(network, hop, message)
-  }
-
-  prove every packet in next.links[hop.link].ends[1 - hop.side].inbox {
-    is_up_to_date(next, hop, packet.message)
   }
 }
