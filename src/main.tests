@@ -81,6 +81,14 @@ test "a trace shows each change of a root or a link" with scenarios {
   })
 }
 
+test "a network settles no earlier than the tree that's shown came to be" with scenarios {
+  input = "switch 1 2\nlink 1 2\nat 100 crash 2\nat 150 crash 1\nat 300 restart 2"
+  with_tool(() => {
+    verdict = run_command("-", input: input).stdout.lines().last()
+    expect verdict == "Settled at tick 300, as one tree."
+  })
+}
+
 test "says so if no switch is left" with scenarios {
   with_tool(() => {
     expect run_command("-", input: "switch 1\nat 5 crash 1").stdout
