@@ -60,6 +60,36 @@ test "any layout settles on the model's tree, after any events" (seed: u32) {
   expect_right_tree(random_layout(edit rng), Conditions { ..each(clean, stormy), seed })
 }
 
+// Repeats a run's first ticks, and shows the network at the end of each.
+fn replay(layout: Layout, conditions: Conditions, ticks: Size, look: fn(Size, Network)) {
+  var simulation = Simulation(layout, conditions)
+  for tick in 1..=ticks {
+    for event in layout.events {
+      if event.tick == tick { simulation.apply(event.action) }
+    }
+
+    simulation.step()
+    look(tick, simulation.network)
+  }
+}
+
+// Here a cut is noticed in the same tick, so one complete tree can give way to another.
+const hasty = Conditions { ..clean, hello: 1, timeout: 1 }
+
+test "a run settles at the tick since which its final tree has stood complete" (seed: u32) {
+  var rng = random.new(seed)
+  plan = random_layout(edit rng)
+  conditions = Conditions { ..each(clean, stormy, hasty), seed }
+  outcome = run_quietly(plan, conditions)
+  final_tree = model.final_tree(plan)
+  var since = 1
+  replay(plan, conditions, outcome.ticks, (tick, network) => {
+    if tree_of(network) != final_tree or not tree.is_complete(network) { since = tick + 1 }
+  })
+
+  expect outcome.verdict == :settled(since)
+}
+
 test "a trace never shows a loop, and ends at the model's tree" (seed: u32) {
   var rng = random.new(seed), open = List<Size>()
   plan = random_layout(edit rng)
