@@ -40,6 +40,7 @@
   and every message that's held or in flight is up to date. It gives up if that isn't in sight after
   10 times as long, plus `4 * (hello + delay)` ticks for each switch.
 - A tree that's right but wouldn't last is shown, and reported as not settled, with exit code 1.
-- "Settled at tick N" tells since when the tree has been complete. That can be before an event that
-  left it complete, such as the crash of a leaf.
+- "Settled at tick N" tells since when the tree that's shown has been complete. An event that changes
+  the tree without breaking it, such as the crash of a leaf, makes a new complete tree. One that
+  leaves it as it was, such as the cut of a spare link, doesn't move N.
 - The same layout, options and seed always give the same output.

@@ -23,7 +23,7 @@ pub type Change =
   | link_closed(Size)
 
 pub type Verdict =
-  | settled(since: Size)  // The tree has been complete since this tick, and should last.
+  | settled(since: Size)  // This tree has been complete since this tick, and should last.
   | fragile               // It came to rest, but a link in use is too likely to time out.
   | gave_up
 
@@ -58,7 +58,7 @@ pub fn run<E>(
 
   var simulation = Simulation(layout, conditions), events = Deque.of(layout.events)
   last_event_at = layout.events.last()?.tick else 0
-  var complete_since: Size? = none, tracer = Tracer(simulation.network)
+  var shape: tree.Shape? = none, since: Size = 0, tracer = Tracer(simulation.network)
   loop {
     now = simulation.now + 1
     while events.first() is some(event) and event.tick <= now {
@@ -72,13 +72,15 @@ pub fn run<E>(
       for change in tracer.catch_up(simulation.network) { notice(now, change) }
     }
 
-    is_complete = tree.is_complete(simulation.network)
-    if is_complete != (complete_since is not none) {
-      complete_since = if is_complete { now } else { none }
-      notice(now, if is_complete { :tree_complete } else { :tree_broken })
+    // An event can turn one complete tree straight into another, as the crash of a leaf does.
+    new_shape = tree.shape_if_complete(simulation.network)
+    if new_shape != shape {
+      shape = new_shape
+      since = now
+      notice(now, if shape is none { :tree_broken } else { :tree_complete })
     }
 
-    if complete_since is some(since) {
+    if shape is not none {
       if now - max(since, last_event_at) < settling_time(conditions) { continue }
       if rest.is_at_rest(simulation.network) {
         is_lasting = will_last(simulation.network, conditions)

@@ -15,6 +15,19 @@ pub fn is_complete(network: Network) -> Bool {
     }
 }
 
+// What tells one complete tree from another: the rank and the uplink of each switch that's up.
+pub data Shape { places: List<(Rank, Size?)?> }
+
+pub fn shape_if_complete(network: Network) -> Shape? {
+  if not is_complete(network) { return none }
+  Shape {
+    places: network.nodes.map(node => {
+      route = node.switch.route
+      if node.is_up { some((route.rank, route.uplink)) } else { none }
+    }),
+  }
+}
+
 pub fn rank_of(network: Network, node: Size) -> Rank {
   require node < network.nodes.size
   claim never panics
