@@ -135,13 +135,24 @@ test "there's no loop at any tick when a flickering link keeps old agreements" (
   expect close_calls > 0
 }
 
-test "word of a dead root ages out of a mesh, in which every survivor repeats it" {
-  var text = "switch 1 2 3 4 5 6\nat 100 crash 1\n"
-  for first in 1..=6 {
+// Every switch is linked to every other, and the root dies at tick 100.
+fn doomed_mesh(size: Size) -> Layout {
+  var text = ""
+  for first in 1..=size {
+    text.add("switch {first}\n")
     for second in 1..first { text.add("link {first} {second}\n") }
   }
 
-  expect_right_tree(layout.parse(text), Conditions { ..each(clean, stormy), seed: each(0..10) })
+  layout.parse("{text}at 100 crash 1") catch e { panic("{e.message}") }
+}
+
+test "word of a dead root ages out of a mesh, in which every survivor repeats it" {
+  expect_right_tree(doomed_mesh(6), Conditions { ..each(clean, stormy), seed: each(0..10) })
+}
+
+test "a run waits for a large mesh in which heavy loss slows that down" {
+  set_time_limit(120s)
+  expect_right_tree(doomed_mesh(64), Conditions { ..clean, loss: 80, hello: 1, timeout: 76 })
 }
 
 test "word of a dead root is gone in the proved time, even if most messages are lost" (seed: u32) {
@@ -213,6 +224,12 @@ test "nor is one that's at rest for now, but whose next hello may be too late" {
   }
 
   expect run_quietly(layout.parse("switch 1 2\nlink 1 2"), conditions).verdict is not :settled(_)
+}
+
+test "a run doesn't wait for hellos that are far too slow to keep a link up" {
+  conditions = Conditions { ..clean, hello: 100_000 }
+  outcome = run_quietly(layout.parse("switch 1 2\nlink 1 2"), conditions)
+  expect outcome.verdict is :gave_up and outcome.ticks < 1000
 }
 
 test "each link in use adds to the risk of a timeout, and a spare one doesn't" {
