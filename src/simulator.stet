@@ -56,6 +56,14 @@ pub fn run<E>(
   claim if succeeds and result.verdict is not :gave_up { rest.is_at_rest(result.network) }
   claim if succeeds and result.verdict is :settled(_) { will_last(result.network, conditions) }
 
+  // While its links could last, a network gets the time in which word of a lost root is sure to be
+  // gone (see `wait`), and as long again for true word to spread.
+  claim if succeeds and result.verdict is :gave_up {
+    waited = result.ticks - (layout.events.last()?.tick else 0)
+    waited >= 2 * layout.ids.size * (conditions.delay + conditions.timeout)
+      or not conditions.can_sustain(max(result.network.tree_size(), 1))
+  }
+
   var simulation = Simulation(layout, conditions), events = Deque.of(layout.events)
   last_event_at = layout.events.last()?.tick else 0
   var shape: tree.Shape? = none, since: Size = 0, tracer = Tracer(simulation.network)

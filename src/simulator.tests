@@ -232,6 +232,14 @@ test "a run doesn't wait for hellos that are far too slow to keep a link up" {
   expect outcome.verdict is :gave_up and outcome.ticks < 1000
 }
 
+test "whatever the loss and the hello, a run ends within some timeouts per switch" (seed: u32) {
+  var rng = random.new(seed)
+  plan = random_layout(edit rng)
+  conditions = Conditions { ..clean, loss: rng.between(0, 100), hello: rng.between(1, 500), seed }
+  waited = run_quietly(plan, conditions).ticks - (plan.events.last()?.tick else 0)
+  expect waited <= (4 * plan.ids.size + 11) * (conditions.delay + conditions.timeout + 1)
+}
+
 test "each link in use adds to the risk of a timeout, and a spare one doesn't" {
   conditions = Conditions { loss: 50, repeat: 10, delay: 5, hello: 3, timeout: 60, seed: 1 }
   triangle = layout.parse("switch 1 2 3\nlink 1 2\nlink 2 3\nlink 3 1")
