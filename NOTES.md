@@ -38,7 +38,8 @@
   comes back within twice the timeout, so the final tree is the same as without it.
 - A run ends once the tree has stayed complete for `delay + timeout + 1` ticks after the last event,
   and every message that's held or in flight is up to date. It gives up if that isn't in sight after
-  10 times as long, plus `4 * (hello + delay)` ticks for each switch.
+  10 times as long, plus `4 * (timeout + delay)` ticks for each switch. If the links in use wouldn't
+  last anyway, it gives up at `4 * (hello + delay)` for each switch, where that's sooner.
 - A tree that's right but wouldn't last is shown, and reported as not settled, with exit code 1.
 - "Settled at tick N" tells since when the tree that's shown has been complete. An event that changes
   the tree without breaking it, such as the crash of a leaf, makes a new complete tree. One that

@@ -6,7 +6,7 @@ import ./conditions { Conditions, Percent }
 import ./layout { Action, Layout }
 import ./network { End, Network, Node, Side, has_same_wiring }
 import ./rest
-import ./switch { Id, Settings, is_founded }
+import ./switch { Id, Settings, Ticks, is_founded }
 import ./tree
 
 part proofs/expiry
@@ -96,7 +96,14 @@ pub fn run<E>(
       }
     }
 
-    if now - last_event_at >= patience(layout, conditions) { return simulation.outcome(:gave_up) }
+    // Word can wait at a port for up to a timeout. A network that can't settle anyway is only given
+    // the time that it would take with no loss.
+    waited = now - last_event_at
+    if waited >= patience(layout, conditions, conditions.timeout)
+        or (waited >= patience(layout, conditions, conditions.hello)
+          and is_hopeless(simulation.network, conditions)) {
+      return simulation.outcome(:gave_up)
+    }
   }
 }
 
@@ -105,14 +112,21 @@ fn will_last(network: Network, conditions: Conditions) -> Bool {
   conditions.can_sustain(network.tree_size())
 }
 
+// Even the links that are in use now wouldn't last, and a complete tree has at least as many. If
+// none is in use, one is taken to be needed, since a network that needs none soon settles.
+fn is_hopeless(network: Network, conditions: Conditions) -> Bool {
+  not conditions.can_sustain(max(network.tree_size(), 1))
+}
+
 // How long a complete tree has to last before the run may end. By then, whatever was in flight when
 // it formed has arrived, and has timed out unless it was renewed.
 fn settling_time(conditions: Conditions) -> Int { conditions.delay + conditions.timeout + 1 }
 
-// How long after the last event a run gives up. Stale word takes up to one exchange per switch to
-// age out, and true word as many again to spread. This allows twice that, and several timeouts.
-fn patience(layout: Layout, conditions: Conditions) -> Int {
-  4 * layout.ids.size * (conditions.hello + conditions.delay) + 10 * settling_time(conditions)
+// How long to wait after the last event, if a port can go `gap` ticks without news. Stale word
+// takes up to one exchange per switch to age out, and true word as many again to spread. This
+// allows twice that, and several timeouts.
+fn patience(layout: Layout, conditions: Conditions, gap: Ticks) -> Int {
+  4 * layout.ids.size * (gap + conditions.delay) + 10 * settling_time(conditions)
 }
 
 fn Simulation.new(layout: Layout, conditions: Conditions) -> Simulation {
