@@ -29,5 +29,8 @@ expect_text out 'NOT SETTLED'
 expect_exit 2 "$PROGRAM" missing
 expect_text err 'no such file or folder'
 
+expect_exit 2 "$PROGRAM" farm --crashes 30000000 --timeout 4294967295
+expect_text err 'could run past tick 4294967295'
+
 expect_exit 0 "$PROGRAM" --help
 expect_text out usage
