@@ -10,7 +10,7 @@ pub data Cable {
 }
 
 pub type Action = crash(Size) | restart(Size) | cut(Size) | mend(Size)
-pub data Event { tick: Size, action: Action }
+pub data Event { tick: Ticks, action: Action }
 
 pub data Layout {
   ids: List<Id> = [],

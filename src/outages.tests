@@ -19,6 +19,12 @@ test "only survivors crash, after the layout's events, and each comes back" (cou
   expect is_up == [false, true, true]
 }
 
+test "crashes of any length, after an event at any tick" (count: u8, timeout: Ticks, last: Ticks) {
+  var plan = layout.parse("switch 1\nat {last} restart 1")
+  add(edit plan, count, timeout, 1)
+  expect plan.events.size == 1 + 2 * Int(count)
+}
+
 test "with no survivors, there's nothing to crash" {
   var plan = layout.parse("switch 1\nat 9 crash 1")
   add(edit plan, 5, 10, 1)
