@@ -35,7 +35,8 @@
 - Events at the same tick happen in the file's order. Restarting a switch that's up turns it off and
   on again. Crashing one that's down, or cutting or mending a link twice, changes nothing.
 - `--crashes` begins after the layout's last event, and picks only switches that are up then. Each
-  comes back within twice the timeout, so the final tree is the same as without it.
+  comes back within twice the timeout, so the final tree is the same as without it. It's refused if,
+  at four timeouts for each crash, it would run past the last tick that's allowed.
 - A run ends once the tree has stayed complete for `delay + timeout + 1` ticks after the last event,
   and every message that's held or in flight is up to date. It gives up if that isn't in sight after
   10 times as long, plus `4 * (timeout + delay)` ticks for each switch. If the links in use wouldn't

@@ -81,7 +81,10 @@ fn main() -> u8 {
     }
   }
 
-  outages.add(edit plan, options.crashes, options.timeout, options.seed)
+  outages.add(edit plan, options.crashes, options.timeout, options.seed) catch e {
+    return complain(exit_bad_input, e.message)
+  }
+
   is_settled = simulate_and_print(plan, options) catch e {
     return complain(exit_output_lost, "the output is incomplete: {e}")
   }

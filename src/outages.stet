@@ -1,15 +1,21 @@
 // Adds crashes at random to a layout's own events.
 import random
-import ./layout { Event, Layout }
+import ./layout { Error, Event, Layout }
 import ./switch { Ticks }
 
 // After the layout's last event, crashes one of its surviving switches `count` times, and restarts
 // it each time. Gaps and outages last up to twice the timeout, so outages overlap, and some end
-// before a neighbor has noticed.
+// before a neighbor has noticed. Fails, whatever the seed, if they might not all fit in a run.
 pub fn add(edit layout: Layout, count: Size, timeout: Ticks, seed: Int) {
+  var tick: Size = layout.events.last()?.tick else 0
+  if count > (u32.max_value() - tick) / (4 * timeout) {
+    fail Error {
+      message: "--crashes {count} with --timeout {timeout} could run past tick {u32.max_value()}",
+    }
+  }
+
   nodes = survivors(layout)
-  var rng = random.stream(seed, 1), tick = layout.events.last()?.tick else 0
-  var back_at = List.filled(layout.ids.size, 0)
+  var rng = random.stream(seed, 1), back_at = List.filled(layout.ids.size, 0)
   for _ in 0..count {
     node = rng.choice(nodes) else return
     tick = max(tick, back_at[node]) + rng.between(1, 2 * timeout)

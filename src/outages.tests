@@ -21,7 +21,11 @@ test "only survivors crash, after the layout's events, and each comes back" (cou
 
 test "crashes of any length, after an event at any tick" (count: u8, timeout: Ticks, last: Ticks) {
   var plan = layout.parse("switch 1\nat {last} restart 1")
-  add(edit plan, count, timeout, 1)
+  add(edit plan, count, timeout, 1) catch _ {
+    expect last + Int(count) * 4 * timeout > u32.max_value()
+    return
+  }
+
   expect plan.events.size == 1 + 2 * Int(count)
 }
 
