@@ -81,6 +81,14 @@ test "a trace shows each change of a root or a link" with scenarios {
   })
 }
 
+test "a trace shows the root of a switch that comes back" with scenarios {
+  input = "switch 1 2\nlink 1 2\nat 20 crash 2\nat 30 crash 1\nat 40 restart 2"
+  with_tool(() => {
+    expect run_command("- --trace {faultless}", input: input).stdout
+      .contains("tick 40: switch 2 restarts\ntick 40: switch 2 takes 2 as root\n")
+  })
+}
+
 test "a network settles no earlier than the tree that's shown came to be" with scenarios {
   input = "switch 1 2\nlink 1 2\nat 100 crash 2\nat 150 crash 1\nat 300 restart 2"
   with_tool(() => {
