@@ -103,6 +103,29 @@ test "a trace never shows a loop, and ends at the model's tree" (seed: u32) {
   expect open.sorted() == model.final_tree(plan).links
 }
 
+test "a trace tells every living switch's root and every open link, at every tick" (seed: u32) {
+  var rng = random.new(seed), changes = Deque<(Size, Change)>()
+  plan = random_layout(edit rng)
+  conditions = Conditions { ..each(clean, stormy, hasty), seed }
+  outcome = run(plan, conditions, (tick, change) => changes.push_back((tick, change)), true)
+
+  var roots = copy plan.ids, is_open = List.filled(plan.cables.size, false)
+  replay(plan, conditions, outcome.ticks, (now, network) => {
+    while changes.first() is some((tick, change)) and tick == now {
+      if change is :new_root(node, root) { roots[node] = root }
+      if change is :link_opened(link) { is_open[link] = true }
+      if change is :link_closed(link) { is_open[link] = false }
+      changes.pop_front()
+    }
+
+    for at, node in network.nodes {
+      expect not node.is_up or roots[at] == node.switch.route.rank.root
+    }
+
+    for link in 0..is_open.size { expect is_open[link] == network.carries_traffic(link) }
+  })
+}
+
 // Again and again, a root comes and goes, while a link of the ring that hangs from it drops out for
 // a moment. The ends of that link may then hold agreements to proposals that are long gone.
 fn flickering_ring(edit rng: random.Rng) -> Layout {
