@@ -287,14 +287,19 @@ fn Simulation.send(edit self, link: Size, side: Side) {
 fn Simulation.happens(edit self, chance: Percent) -> Bool { @rng.below(100) < chance }
 fn Simulation.arrival(edit self) -> Int { @now + @rng.between(1, @conditions.delay) }
 
-// What a trace has told so far: each switch's root, and whether each link carries traffic.
-type Tracer { roots: List<Id>, is_open: List<Bool> }
+// What a trace has told so far: the root of each switch that's up, and whether each link carries
+// traffic.
+type Tracer { roots: List<Id?>, is_open: List<Bool> }
 
 fn Tracer.new(network: Network) -> Tracer {
   Tracer {
-    roots: network.nodes.map(node => node.switch.route.rank.root),
+    roots: network.nodes.map(root_if_up),
     is_open: List.filled_by(network.links.size, link => network.carries_traffic(link)),
   }
+}
+
+fn root_if_up(node: Node) -> Id? {
+  if node.is_up { node.switch.route.rank.root } else { none }
 }
 
 // Returns what has changed since the last call. Closings come before openings, so that one tick's
@@ -303,9 +308,7 @@ fn Tracer.catch_up(edit self, network: Network) -> List<Change> {
   told = replace(edit self, Tracer(network))
   var changes = List<Change>()
   for node, root in @roots {
-    if root != told.roots[node] and network.nodes[node].is_up {
-      changes.push(:new_root(node, root))
-    }
+    if root != told.roots[node] and root is some(id) { changes.push(:new_root(node, id)) }
   }
 
   for link, is_open in @is_open {
