@@ -33,6 +33,7 @@ test "reads every kind of line, and sorts the events by time" {
 }
 
 expect parse("switch 0 9223372036854775807\r\n").ids == [0, Int.max_value()]
+expect parse("switch 1 2  # the barns\rlink 1 2\r").cables.size == 1
 expect parse("# nothing\n") fails Error { message: "the layout has no switches" }
 
 // The complaint about this line, when it follows a layout with two cables between 1 and 2.
