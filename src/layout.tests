@@ -1,3 +1,5 @@
+import random
+
 test "reads every kind of line, and sorts the events by time" {
   text = """
     # A comment, and then a blank line.
@@ -35,6 +37,19 @@ test "reads every kind of line, and sorts the events by time" {
 expect parse("switch 0 9223372036854775807\r\n").ids == [0, Int.max_value()]
 expect parse("switch 1 2  # the barns\rlink 1 2\r").cables.size == 1
 expect parse("# nothing\n") fails Error { message: "the layout has no switches" }
+
+test "any mix of line endings and comments gives the same layout and line numbers" (seed: u32) {
+  lines = ["switch 1 2", "switch 3", "link 1 2", "link 2 3 cost 4", "at 5 cut 1 2"]
+  var rng = random.new(seed), text = ""
+  for line in lines {
+    text.add(
+      line + ["", " ", "#", " # link 1 3"][rng.below(4)] + ["\n", "\r\n", "\r"][rng.below(3)]
+    )
+  }
+
+  expect parse(text) == parse(lines.join("\n"))
+  expect parse("{text}switch 3") fails Error { message: "line 6: there's already a switch 3" }
+}
 
 // The complaint about this line, when it follows a layout with two cables between 1 and 2.
 fn complaint(line: Str) -> Text {
