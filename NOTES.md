@@ -29,6 +29,7 @@
 - Between paths of equal cost, the neighbor with the lowest identifier wins, and then the link that
   comes first in the layout.
 - A cable from a switch to itself is allowed, and stays blocked.
+- A layout's lines may end with LF, CR LF or CR.
 - Identifiers run from 0 to 2^63 - 1. Costs and ticks run from 1 to 2^32 - 1.
 - Switches aren't told of a cut or a crash, and only notice the silence. Messages that a switch sent
   before it crashed still arrive.

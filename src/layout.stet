@@ -29,7 +29,8 @@ type Reader {
 
 pub fn parse(text: Str) -> Layout {
   var reader = Reader {}
-  for index, line in text.lines() {
+  unix_text = text.replace("\r\n", "\n").replace("\r", "\n")
+  for index, line in unix_text.lines() {
     (content, _) = line.cut('#')
     reader.add_line(content.words().list()) catch e {
       fail Error { message: "line {index + 1}: {e.message}" }
