@@ -12,6 +12,12 @@
   the end, so no tree lasts for ever. Here it has settled if only a timeout could change its tree,
   and on average the next one is at least 100,000 hellos away. So with the default timers, a handful
   of switches is reported as not settled from about `--loss 50`, and a thousand from about 37.
+- **Has a network settled if every switch is down?** No group is left without a root, so here the run
+  says "Every switch is down." and exits with 0. A script that reads only the exit code would take
+  that for a working network. The alternative is to exit with 1.
+- **Do runs need to reach very late ticks quickly?** Ticks and timers go up to 2^32 - 1, but each tick
+  is simulated, so an event near that limit takes half an hour even with five switches. The
+  alternatives are a lower limit, or skipping quiet stretches along with the timeouts that they'd risk.
 
 ## Rules that must always hold
 

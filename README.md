@@ -13,7 +13,7 @@ links end up carrying traffic.
     tmp/main layouts/farm.txt --loss 40 --crashes 10 --seed 7
 
 `--help` lists the options. The exit code is 0 if the network settled, 1 if it didn't, 2 for a bad
-layout or option, and 3 if the output couldn't be written.
+layout or option, and 3 if the output couldn't be written. A closed pipe ends it quietly with 141.
 
 A layout has one statement on each line, and names only what earlier lines have declared:
 
@@ -43,6 +43,10 @@ So recovery from the loss of a root can take time in proportion to the number of
 default options, a grid of 25 takes about 200 ticks, and one of 1,024 about 4,400, which is two
 seconds of simulation. One of 4,900 takes half a minute.
 
+Every tick is simulated, even a quiet one, so five switches take about 5 seconds to reach an event at
+tick 10,000,000. A `--delay` of thousands of hellos is slow too, since each tick looks at every message
+in flight.
+
 ## What "Settled" means
 
 Three things have to hold. If one doesn't, the run says NOT SETTLED.
@@ -54,9 +58,9 @@ Three things have to hold. If one doesn't, the run says NOT SETTLED.
 
 ## What's proved
 
-All of it takes each switch's step to change its ports at once, the boot count to survive a crash,
-and messages not to be forged or garbled. It's about steps that finish: that nothing panics isn't
-proved.
+All of it takes each switch's step to change its ports at once, a blocked port to pass no traffic in
+or out, the boot count to survive a crash, and messages not to be forged or garbled. It's about steps
+that finish: that nothing panics isn't proved.
 
 - **There's never a forwarding loop.** That holds for any layout and after every step, whatever is
   lost, delayed, repeated, reordered, cut or crashed, and however the switches' clocks drift
@@ -73,8 +77,8 @@ proved.
   - In the simulator, all of it is gone after `delay + timeout` ticks for each switch in the layout,
     at any rate of loss, if no event comes in between (`Simulation.wait` in src/simulator.stet).
 - **A run is called settled only if its network is at rest.** That's checked at the end of every run.
-  What's proved is that the check is made, that the verdict's line and the exit code follow it, and
-  that passing it means all of this:
+  What's proved is that the check is made, that a run which doesn't pass it says NOT SETTLED and can't
+  exit with 0, and that passing it means all of this:
   - Each switch that's up has the lowest living switch that it can reach as its root. Links that
     carry traffic lead there by a cheapest path, and ties go to the lowest neighbor and then the
     first link (src/tree.stet).
@@ -82,6 +86,8 @@ proved.
     (`other_links_are_blocked` in src/rest.stet).
   - It stays that way, with the same routes and the same ports forwarding, until there's an event or
     a link in use is silent for a whole timeout (`stays_at_rest`).
+- A run isn't given up until twice the time for word to age out has passed since its last event,
+  unless the estimate below says that its links wouldn't last.
 
 ## What's only tested
 
@@ -91,8 +97,8 @@ proved.
   it would come (src/conditions.stet), but the estimate isn't proved. It's compared with the breaks
   counted on a simulated link, and settled networks with no loss are run on to see that they hold.
 - That the simulated network is the layout's, and that its events happen when the layout says.
-- Reading the layout and the options, the rates of the simulated faults, and the rest of the report,
-  including the tick that it names.
+- The tick that the verdict names, and the trace. Both are compared with a replay of random runs.
+- Reading the layout and the options, the rates of the simulated faults, and the rest of the report.
 
 Random tests also look for loops. Two of them steer toward a ring that only an agreement's name keeps
 open, and fail if they never get there.
