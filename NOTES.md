@@ -2,22 +2,7 @@
 
 ## Open questions about the spec
 
-- **May a switch remember anything through a crash?** The spec doesn't say. Here it keeps one number,
-  its count of boots. Without it, an agreement from before a crash could pass for one to a proposal
-  made after it.
-- **May a switch be told how large the network is?** Word of a root ages by one each time that it's
-  passed on, and is dropped at a limit that every switch is set up with. The simulator sets that to
-  the longest path that the layout could have, so no layout is too large for it.
-- **When has a network that loses messages settled?** With any loss at all, every link times out in
-  the end, so no tree lasts for ever. Here it has settled if only a timeout could change its tree,
-  and on average the next one is at least 100,000 hellos away. So with the default timers, a handful
-  of switches is reported as not settled from about `--loss 50`, and a thousand from about 37.
-- **Has a network settled if every switch is down?** No group is left without a root, so here the run
-  says "Every switch is down." and exits with 0. A script that reads only the exit code would take
-  that for a working network. The alternative is to exit with 1.
-- **Do runs need to reach very late ticks quickly?** Ticks and timers go up to 2^32 - 1, but each tick
-  is simulated, so an event near that limit takes half an hour even with five switches. The
-  alternatives are a lower limit, or skipping quiet stretches along with the timeouts that they'd risk.
+None.
 
 ## Rules that must always hold
 
@@ -29,9 +14,23 @@
 5. Once settled, each switch's cheapest path to its root carries traffic, and every other link is
    blocked at both ends.
 6. The installer is never told that a network has settled when it hasn't.
+7. A survey never hides a weak point: every failure is tried once, and its row names exactly the
+   switches that it cuts off.
+8. Every row of a survey can be reproduced by adding its failure to the layout at tick T. No trial
+   affects another.
+9. Rules 1 and 6 hold for each trial of a survey, as for any other run.
 
 ## Other rules
 
+- A switch keeps one number through a crash, its count of boots. Without it, an agreement from before
+  a crash could pass for one to a proposal made after it.
+- The age limit for word of a root comes from the layout's size. It's the longest path that the layout
+  could have, so no layout is too large for it.
+- A tree has to last 100,000 hellos on average to be called settled. So with the default timers, a
+  handful of switches is reported as not settled from about `--loss 50`, and a thousand from about 37.
+- If every switch is down, the run says so. It exits with 0 without `--survey`. With it, there's
+  nothing to try and no tree, so it exits with 4.
+- Late ticks may be slow to reach: one near 2^32 takes half an hour even with five switches.
 - Between paths of equal cost, the neighbor with the lowest identifier wins, and then the link that
   comes first in the layout.
 - A cable from a switch to itself is allowed, and stays blocked.
@@ -53,3 +52,8 @@
   the tree without breaking it, such as the crash of a leaf, makes a new complete tree. One that
   leaves it as it was, such as the cut of a spare link, doesn't move N.
 - The same layout, options and seed always give the same output.
+- `--survey` tries each single failure at T, the tick after the plain run ends. It's refused with
+  `--trace`, with `--crashes` above 0, or if T is past tick 2^32 - 1. A trial may run on past that tick.
+- In a survey, the hub of a group is its lowest survivor even if that one is left all alone, so the
+  switches that are cut off can be the larger part.
+- Trials that didn't settle all tie, so they're listed with crashes first, in the layout's order.
