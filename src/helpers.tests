@@ -1,7 +1,9 @@
-// Small networks, driven by hand.
+// Small networks, driven by hand, and random layouts.
+import random
+import ./layout { Action, Cable, Event, Layout }
 import ./model
 import ./network { Network }
-import ./switch { Settings }
+import ./switch { Id, Settings }
 
 const brisk = Settings { hello: 1, timeout: 6, max_age: 3 }
 
@@ -55,4 +57,29 @@ pub fn is_saved_by_names(network: Network) -> Bool {
   }
 
   model.has_loop(network.nodes.size, pairs)
+}
+
+// Up to eight switches, cabled any which way. Most costs are small, so that paths often tie.
+pub fn random_layout(edit rng: random.Rng) -> Layout {
+  var ids = List.filled_by(rng.between(1, 8), id => Id(id * 3))
+  rng.shuffle(edit ids)
+  var cables = List<Cable>(), events = List<Event>(), tick = 1
+  for _ in 0..rng.between(1, 2 * ids.size) {
+    cost = if rng.below(8) == 0 { 1_000_000 } else { rng.between(1, 3) }
+    cables.push(Cable { first: rng.below(ids.size), second: rng.below(ids.size), cost })
+  }
+
+  for _ in 0..rng.below(10) {
+    tick += rng.below(if rng.below(2) == 0 { 5 } else { 100 })
+    action: Action = match rng.below(4) {
+      0 => :crash(rng.below(ids.size))
+      1 => :restart(rng.below(ids.size))
+      2 => :cut(rng.below(cables.size))
+      else => :mend(rng.below(cables.size))
+    }
+
+    events.push(Event { tick, action })
+  }
+
+  Layout { ids, cables, events }
 }

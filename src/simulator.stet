@@ -3,7 +3,7 @@
 import random
 import ./aging { Lost, is_cut_off, is_gone, tells_of }
 import ./conditions { Conditions, Percent }
-import ./layout { Action, Layout }
+import ./layout { Action, Event, Layout }
 import ./network { End, Network, Node, Side, has_same_wiring }
 import ./rest
 import ./switch { Id, Settings, Ticks, is_founded }
@@ -29,12 +29,15 @@ pub type Verdict =
 
 pub data Outcome { network: Network, ticks: Size, verdict: Verdict, counts: Counts }
 
-type Simulation {
+// All that a run's future depends on, dice included, so a copy goes on just as the original would.
+pub type Simulation {
   conditions: Conditions,
-  network: Network,
+  pub readonly network: Network,
   rng: random.Rng,
-  now: Size = 0,
+  pub readonly now: Size = 0,
   counts: Counts = Counts {},
+  shape: tree.Shape? = none,  // The tree, if it's complete.
+  since: Size = 0,            // The tick at which `shape` last changed.
 }
   claim every node in @network.nodes {
     node.switch.settings.timeout == @conditions.timeout
@@ -64,45 +67,61 @@ pub fn run<E>(
       or not conditions.can_sustain(max(result.network.tree_size(), 1))
   }
 
-  var simulation = Simulation(layout, conditions), events = Deque.of(layout.events)
-  last_event_at = layout.events.last()?.tick else 0
-  var shape: tree.Shape? = none, since: Size = 0, tracer = Tracer(simulation.network)
+  var simulation = Simulation(layout, conditions)
+  verdict = simulation.play(layout.events, notice, _ => {}, is_traced)
+  simulation.outcome(verdict)
+}
+
+// Goes on through these events, and until the network settles or has had ample time to. `look` is
+// shown the network at the end of each tick.
+pub fn Simulation.play<E>(
+  edit self,
+  events: [Event],
+  notice: fn(Size, Change) fails E,
+  look: fn(Network),
+  is_traced: Bool = false,
+) -> Verdict {
+  claim if succeeds and result is not :gave_up { rest.is_at_rest(@network) }
+  claim if succeeds and result is :settled(_) { will_last(@network, @conditions) }
+
+  var pending = Deque.of(events), tracer = Tracer(@network)
+  last_event_at = events.last()?.tick else 0
   loop {
-    now = simulation.now + 1
-    while events.first() is some(event) and event.tick <= now {
-      simulation.apply(event.action)
+    now = @now + 1
+    while pending.first() is some(event) and event.tick <= now {
+      @apply(event.action)
       notice(now, :event(event.action))
-      events.pop_front()
+      pending.pop_front()
     }
 
-    simulation.step()
+    @step()
+    look(@network)
     if is_traced {
-      for change in tracer.catch_up(simulation.network) { notice(now, change) }
+      for change in tracer.catch_up(@network) { notice(now, change) }
     }
 
     // An event can turn one complete tree straight into another, as the crash of a leaf does.
-    new_shape = tree.shape_if_complete(simulation.network)
-    if new_shape != shape {
-      shape = new_shape
-      since = now
-      notice(now, if shape is none { :tree_broken } else { :tree_complete })
+    new_shape = tree.shape_if_complete(@network)
+    if new_shape != @shape {
+      @shape = new_shape
+      @since = now
+      notice(now, if @shape is none { :tree_broken } else { :tree_complete })
     }
 
-    if shape is not none {
-      if now - max(since, last_event_at) < settling_time(conditions) { continue }
-      if rest.is_at_rest(simulation.network) {
-        is_lasting = will_last(simulation.network, conditions)
-        return simulation.outcome(if is_lasting { :settled(since) } else { :fragile })
+    if @shape is not none {
+      if now - max(@since, last_event_at) < settling_time(@conditions) { continue }
+      if rest.is_at_rest(@network) {
+        return if will_last(@network, @conditions) { :settled(@since) } else { :fragile }
       }
     }
 
     // Word can wait at a port for up to a timeout. A network that can't settle anyway is only given
     // the time that it would take with no loss.
     waited = now - last_event_at
-    if waited >= patience(layout, conditions, conditions.timeout)
-        or (waited >= patience(layout, conditions, conditions.hello)
-          and is_hopeless(simulation.network, conditions)) {
-      return simulation.outcome(:gave_up)
+    if waited >= patience(@network, @conditions, @conditions.timeout)
+        or (waited >= patience(@network, @conditions, @conditions.hello)
+          and is_hopeless(@network, @conditions)) {
+      return :gave_up
     }
   }
 }
@@ -125,11 +144,11 @@ fn settling_time(conditions: Conditions) -> Int { conditions.delay + conditions.
 // How long to wait after the last event, if a port can go `gap` ticks without news. Stale word
 // takes up to one exchange per switch to age out, and true word as many again to spread. This
 // allows twice that, and several timeouts.
-fn patience(layout: Layout, conditions: Conditions, gap: Ticks) -> Int {
-  4 * layout.ids.size * (gap + conditions.delay) + 10 * settling_time(conditions)
+fn patience(network: Network, conditions: Conditions, gap: Ticks) -> Int {
+  4 * network.nodes.size * (gap + conditions.delay) + 10 * settling_time(conditions)
 }
 
-fn Simulation.new(layout: Layout, conditions: Conditions) -> Simulation {
+pub fn Simulation.new(layout: Layout, conditions: Conditions) -> Simulation {
   // Word that's older than the longest possible path must have gone round in a circle.
   settings = Settings {
     hello: conditions.hello,
@@ -143,7 +162,7 @@ fn Simulation.new(layout: Layout, conditions: Conditions) -> Simulation {
   Simulation { conditions, network, rng: random.new(conditions.seed) }
 }
 
-fn Simulation.outcome(take self, verdict: Verdict) -> Outcome {
+pub fn Simulation.outcome(take self, verdict: Verdict) -> Outcome {
   Outcome { network: @network, ticks: @now, verdict, counts: @counts }
 }
 

@@ -1,7 +1,5 @@
-import ./helpers
-import ./layout { Cable, Event }
+import ./helpers { random_layout }
 import ./model
-import ./switch { Id }
 
 const clean = Conditions { loss: 0, repeat: 0, delay: 1, hello: 2, timeout: 10, seed: 1 }
 const stormy = Conditions { loss: 30, repeat: 30, delay: 12, hello: 2, timeout: 60, seed: 1 }
@@ -28,31 +26,6 @@ fn expect_right_tree(layout: Layout, conditions: Conditions) {
   outcome = run_quietly(layout, conditions)
   expect outcome.verdict is :settled(_)
   expect tree_of(outcome.network) == model.final_tree(layout)
-}
-
-// Up to eight switches, cabled any which way. Most costs are small, so that paths often tie.
-fn random_layout(edit rng: random.Rng) -> Layout {
-  var ids = List.filled_by(rng.between(1, 8), id => Id(id * 3))
-  rng.shuffle(edit ids)
-  var cables = List<Cable>(), events = List<Event>(), tick = 1
-  for _ in 0..rng.between(1, 2 * ids.size) {
-    cost = if rng.below(8) == 0 { 1_000_000 } else { rng.between(1, 3) }
-    cables.push(Cable { first: rng.below(ids.size), second: rng.below(ids.size), cost })
-  }
-
-  for _ in 0..rng.below(10) {
-    tick += rng.below(if rng.below(2) == 0 { 5 } else { 100 })
-    action: Action = match rng.below(4) {
-      0 => :crash(rng.below(ids.size))
-      1 => :restart(rng.below(ids.size))
-      2 => :cut(rng.below(cables.size))
-      else => :mend(rng.below(cables.size))
-    }
-
-    events.push(Event { tick, action })
-  }
-
-  Layout { ids, cables, events }
 }
 
 test "any layout settles on the model's tree, after any events" (seed: u32) {
@@ -88,6 +61,21 @@ test "a run settles at the tick since which its final tree has stood complete" (
   })
 
   expect outcome.verdict == :settled(since)
+}
+
+test "a run that's ended can go on to one more event, as if its layout had had it" (seed: u32) {
+  var rng = random.new(seed)
+  plan = random_layout(edit rng)
+  conditions = Conditions { ..each(clean, stormy, hasty), seed }
+  var simulation = Simulation(plan, conditions)
+  _ = simulation.play(plan.events, (_, _) => {}, _ => {})
+
+  action = each(Action.crash(rng.below(plan.ids.size)), Action.cut(rng.below(plan.cables.size)))
+  event = Event { tick: simulation.now + 1, action }
+  verdict = simulation.play([event], (_, _) => {}, _ => {})
+  whole = run_quietly(Layout { ..plan, events: plan.events + [event] }, conditions)
+  expect verdict == whole.verdict and simulation.now == whole.ticks
+  expect simulation.counts == whole.counts and simulation.network.nodes == whole.network.nodes
 }
 
 test "a trace never shows a loop, and ends at the model's tree" (seed: u32) {
