@@ -19,6 +19,17 @@ pub fn has_loop(node_count: Size, links: [(Size, Size)]) -> Bool {
 expect has_loop(3, [(0, 1), (1, 2), (2, 0)]) and has_loop(2, [(0, 1), (1, 0)])
 expect has_loop(1, [(0, 0)]) and not has_loop(4, [(0, 1), (2, 3), (1, 2)])
 
+// The nodes that these links join to this one, including itself.
+pub fn reach(from: Size, links: [(Size, Size)]) -> List<Size> {
+  var reached: List<Size> = [from]
+  while links.first_where(link => reached.has(link.0) != reached.has(link.1)) is some(link) {
+    reached.push_unique(link.0)
+    reached.push_unique(link.1)
+  }
+
+  reached
+}
+
 // Where a living switch should end up: its root's identifier, and the cost of getting there.
 pub data Place { root: Int, cost: Int }
 
