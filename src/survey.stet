@@ -1,0 +1,65 @@
+// Tries each single failure on a network that has settled, and measures who loses traffic.
+import parallel
+import ./conditions { Conditions }
+import ./failures { Failure }
+import ./layout { Error, Event, Layout }
+import ./simulator { Outcome, Simulation }
+import ./switch { Ticks }
+
+pub data Harm {
+  cut_off: List<Size>,  // The nodes that can't be joined to their hubs, by rising identifier.
+  interrupted: Size,    // How many others were parted from their hubs for a time.
+  outage: Size,         // The most ticks, in all, that any one of those was parted for.
+}
+
+// There's no harm to tell of a trial that didn't settle.
+pub data Trial { failure: Failure, harm: Harm? }
+
+// The plain run, the tick after it at which each failure was tried, and the trials, worst first.
+pub data Survey { plain: Outcome, tick: Ticks, trials: List<Trial> }
+
+// Returns none if the plain run doesn't settle, and fails if it leaves no tick to try failures at.
+pub fn run(layout: Layout, conditions: Conditions) -> Survey? {
+  var plain = Simulation(layout, conditions)
+  verdict = plain.play(layout.events, (_, _) => {}, _ => {})
+  if verdict is not :settled(_) { return none }
+
+  tick = tick_after(plain.now)
+  trials = parallel.map(failures.all(plain.network), failure => try_alone(plain, tick, failure))
+  Survey { plain: plain.outcome(verdict), tick, trials: worst_first(trials) }
+}
+
+// A failure has to come at a tick that a layout could name, or it couldn't be reproduced.
+fn tick_after(end: Size) -> Ticks {
+  Ticks.of(end + 1)
+    else fail Error { message: "--survey would try its failures past tick {u32.max_value()}" }
+}
+
+// Goes on from a copy of the plain run, which saves simulating all of that again for each failure.
+fn try_alone(plain: Simulation, tick: Ticks, failure: Failure) -> Trial {
+  survivors = failures.survivors(plain.network, failure)
+  var trial = copy plain, ticks_parted = List.filled(plain.network.nodes.size, 0)
+  verdict = trial.play(
+    [Event { tick, action: failure.action() }],
+    (_, _) => {},
+    network => {
+      is_carrying = List.filled_by(network.links.size, link => network.carries_traffic(link))
+      for node in failures.parted(network, is_carrying, survivors) { ticks_parted[node] += 1 }
+    },
+  )
+
+  if verdict is not :settled(_) { return Trial { failure, harm: none } }
+
+  cut_off = failures.cut_off(plain.network, failure)
+  for node in cut_off { ticks_parted[node] = 0 }
+  interrupted = ticks_parted.count(ticks => ticks > 0)
+  Trial { failure, harm: Harm { cut_off, interrupted, outage: ticks_parted.max() else 0 } }
+}
+
+// Trials that tie stay in the order that they're in.
+fn worst_first(trials: [Trial]) -> List<Trial> {
+  trials.sorted_by(trial => match trial.harm {
+    none => (0, 0, 0)
+    some(harm) => (1, -harm.cut_off.size, -harm.outage)
+  })
+}

@@ -1,0 +1,118 @@
+import random
+import ./helpers
+import ./layout { Action }
+import ./model
+
+const clean = Conditions { loss: 0, repeat: 0, delay: 1, hello: 2, timeout: 10, seed: 1 }
+const stormy = Conditions { loss: 30, repeat: 30, delay: 6, hello: 1, timeout: 25, seed: 1 }
+
+// What a survey should say of an event, worked out from the trace of a whole run that has it.
+fn harm_by_rerun(plan: Layout, conditions: Conditions, event: Event) -> Harm? {
+  with_event = Layout { ..plan, events: plan.events + [event] }
+  var changes = Deque<(Size, simulator.Change)>()
+  outcome =
+    simulator.run(with_event, conditions, (tick, change) => changes.push_back((tick, change)), true)
+  if outcome.verdict is not :settled(_) { return none }
+
+  // The model gives the switches of a group the same root, and a dead switch no place.
+  before = model.final_tree(plan).places
+  after = model.final_tree(with_event).places
+  var cut_off = List<Size>(), hubs = Map<Size, Size>()
+  nodes = List.filled_by(plan.ids.size, node => Size(node))
+  living = nodes.filter(node => after[node] is not none)
+  for node in living {
+    hub = living
+        .filter(other => before[other]?.root == before[node]?.root)
+        .min_by(other => plan.ids[other])
+      else panic("it's in its own group")
+    if after[node]?.root == after[hub]?.root { hubs[node] = hub } else { cut_off.push(node) }
+  }
+
+  var open = List<Size>(), outages = Map<Size, Int>()
+  for now in 1..=outcome.ticks {
+    while changes.first() is some((tick, change)) and tick == now {
+      if change is :link_opened(link) { open.push(link) }
+      if change is :link_closed(link) { open.retain(other => other != link) }
+      changes.pop_front()
+    }
+
+    if now < event.tick { continue }
+    pairs = open.map(link => (plan.cables[link].first, plan.cables[link].second))
+    expect not model.has_loop(plan.ids.size, pairs)
+    for node, hub in hubs {
+      if not model.reach(hub, pairs).has(node) { outages.increment(node) }
+    }
+  }
+
+  Harm {
+    cut_off: cut_off.sorted_by(node => plan.ids[node]),
+    interrupted: outages.size,
+    outage: outages.values().max() else 0,
+  }
+}
+
+// The crash of each switch that the layout leaves up, and the cut of each link left working.
+fn actions_to_try(plan: Layout) -> List<Action> {
+  places = model.final_tree(plan).places
+  var actions = List<Action>()
+  for node, place in places {
+    if place is not none { actions.push(:crash(node)) }
+  }
+
+  for link, cable in plan.cables {
+    last =
+      plan.events.last_where(event => event.action == :cut(link) or event.action == :mend(link))
+    has_both_ends = places[cable.first] is not none and places[cable.second] is not none
+    if has_both_ends and last?.action != :cut(link) { actions.push(:cut(link)) }
+  }
+
+  actions
+}
+
+test "each failure is tried once, as a whole run with that event would go, with no loop" (
+  seed: u32,
+) {
+  set_time_limit(120s)
+  var rng = random.new(seed)
+  plan = helpers.random_layout(edit rng)
+  conditions = Conditions { ..each(clean, stormy), seed }
+  survey = run(plan, conditions) else panic("it didn't settle")
+  expect survey.tick == simulator.run(plan, conditions, (_, _) => {}).ticks + 1
+
+  actions = actions_to_try(plan)
+  expect survey.trials.size == actions.size
+  for action in actions {
+    [trial] = survey.trials.filter(trial => trial.failure.action() == action)
+      else panic("it wasn't tried once")
+    expect trial.harm == harm_by_rerun(plan, conditions, Event { tick: survey.tick, action })
+  }
+}
+
+test "there's no survey of a run that gives up, or whose tree wouldn't last" {
+  conditions = Conditions { ..clean, loss: each(100, 20) }
+  expect run(layout.parse("switch 1 2\nlink 1 2"), conditions) is none
+}
+
+test "a trial that gives up, or whose tree wouldn't last, tells of no harm" {
+  plan = layout.parse("switch 1 2 3\nlink 1 2\nlink 2 3")
+  start = Simulation(plan, Conditions { ..clean, loss: each(100, 20) })
+  expect try_alone(start, 1, :crash(2)) == Trial { failure: :crash(2), harm: none }
+}
+
+expect tick_after(4_294_967_294) == 4_294_967_295
+expect tick_after(4_294_967_295) fails Error { .. }
+
+test "the worst come first: not settled, then most cut off, then the longest outage" {
+  harms: List<Harm?> = [
+    Harm { cut_off: [], interrupted: 1, outage: 7 },
+    Harm { cut_off: [], interrupted: 5, outage: 7 },
+    Harm { cut_off: [], interrupted: 1, outage: 90 },
+    none,
+    Harm { cut_off: [1], interrupted: 0, outage: 0 },
+    Harm { cut_off: [1], interrupted: 1, outage: 3 },
+    Harm { cut_off: [1, 2], interrupted: 0, outage: 0 },
+    none,
+  ]
+  trials = List.filled_by(harms.size, at => Trial { failure: :cut(at), harm: harms[at] })
+  expect worst_first(trials) == [3, 7, 6, 5, 4, 2, 0, 1].map(at => trials[at])
+}
