@@ -18,6 +18,12 @@ pub data Layout {
   events: List<Event> = [],  // In order of time, and then as the file has them.
 }
 
+// Whether another of the layout's cables joins the same two switches as this one.
+pub fn Layout.is_one_of_several(self, cable: Cable) -> Bool {
+  ends = unordered(cable.first, cable.second)
+  @cables.count(other => unordered(other.first, other.second) == ends) > 1
+}
+
 pub data Error { message: Text }
 
 // A layout so far, with indexes for looking up what its later lines name.

@@ -1,8 +1,10 @@
 // Puts a run into words for the installer.
 import unicode
+import ./failures { Failure }
 import ./layout { Action, Layout }
 import ./network { Network }
 import ./simulator { Change, Outcome }
+import ./survey { Survey, Trial }
 import ./tree
 
 pub fn timeline_entry(layout: Layout, tick: Size, change: Change) -> Text {
@@ -93,8 +95,42 @@ fn verdict(outcome: Outcome) -> Text {
       + "Try a longer --timeout or a shorter --hello.\n"
   }
 
-  roots = outcome.network.nodes.count(node => node.is_up and node.switch.route.uplink is none)
+  roots = tree.root_count(outcome.network)
   if roots == 0 { return "Every switch is down.\n" }
   shape = if roots == 1 { "one tree" } else { "{roots} separate trees" }
   "Settled at tick {tick}, as {shape}.\n"
+}
+
+// The plain run's verdict, a row for each trial, and the totals.
+pub fn survey_summary(layout: Layout, survey: Survey) -> Text {
+  var rows: List<List<Text>> = [["failure", "interrupted", "outage", "cut off"]]
+  for trial in survey.trials { rows.push(trial_row(layout, trial)) }
+  sections = [
+    verdict(survey.plain) + "Each failure is tried alone, at tick {survey.tick}.\n",
+    unicode.format_table(rows, [:left, :right, :right]),
+    "Failures: {survey.trials.size} tried, {survey.weak_point_count()} cut off a switch, "
+      + "{survey.unsettled_count()} not settled.\n",
+  ]
+
+  sections.join("\n")
+}
+
+fn trial_row(layout: Layout, trial: Trial) -> List<Text> {
+  name = failure_name(layout, trial.failure)
+  harm = trial.harm else return [name, "?", "?", "NOT SETTLED"]
+  ids = harm.cut_off.map(node => "{layout.ids[node]}")
+  [name, "{harm.interrupted}", "{harm.outage}", if ids.is_empty() { "-" } else { ids.join(" ") }]
+}
+
+// As a layout would have it after `at TICK`. There, even the first of several cables needs a
+// number.
+fn failure_name(layout: Layout, failure: Failure) -> Text {
+  match failure {
+    :crash(node) => "crash {layout.ids[node]}"
+    :cut(link) => {
+      cable = layout.cables[link]
+      name = "cut {layout.ids[cable.first]} {layout.ids[cable.second]}"
+      if layout.is_one_of_several(cable) { "{name} cable {cable.parallel_number}" } else { name }
+    }
+  }
 }

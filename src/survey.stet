@@ -18,6 +18,13 @@ pub data Trial { failure: Failure, harm: Harm? }
 // The plain run, the tick after it at which each failure was tried, and the trials, worst first.
 pub data Survey { plain: Outcome, tick: Ticks, trials: List<Trial> }
 
+pub fn Survey.unsettled_count(self) -> Size { @trials.count(trial => trial.harm is none) }
+
+// How many of the failures cut off a switch.
+pub fn Survey.weak_point_count(self) -> Size {
+  @trials.count(trial => trial.harm is some(harm) and not harm.cut_off.is_empty())
+}
+
 // Returns none if the plain run doesn't settle, and fails if it leaves no tick to try failures at.
 pub fn run(layout: Layout, conditions: Conditions) -> Survey? {
   var plain = Simulation(layout, conditions)

@@ -28,6 +28,11 @@ pub fn shape_if_complete(network: Network) -> Shape? {
   }
 }
 
+// How many living switches take themselves for a root. Once it's complete, each tree has one.
+pub fn root_count(network: Network) -> Size {
+  network.nodes.count(node => node.is_up and node.switch.route.uplink is none)
+}
+
 pub fn rank_of(network: Network, node: Size) -> Rank {
   require node < network.nodes.size
   claim never panics

@@ -1,0 +1,43 @@
+import ./conditions { Conditions }
+import ./failures
+import ./simulator { Simulation }
+import ./survey { Harm }
+
+const clean = Conditions { loss: 0, repeat: 0, delay: 1, hello: 2, timeout: 10, seed: 1 }
+
+test "a survey shows each kind of row, and counts a trial that didn't settle only as that" {
+  plan = layout.parse("switch 10 9 30\nlink 10 9\nlink 30 9\nlink 9 30")
+  trials = [
+    Trial { failure: :cut(1), harm: none },
+    Trial { failure: :crash(1), harm: Harm { cut_off: [0, 2], interrupted: 0, outage: 0 } },
+    Trial { failure: :cut(0), harm: Harm { cut_off: [], interrupted: 2, outage: 1234567 } },
+  ]
+  plain = simulator.run(plan, clean, (_, _) => {})
+  expect survey_summary(plan, Survey { plain, tick: 16, trials }) == """
+    Settled at tick 4, as one tree.
+    Each failure is tried alone, at tick 16.
+
+    failure           interrupted   outage  cut off
+    cut 30 9 cable 1            ?        ?  NOT SETTLED
+    crash 9                     0        0  10 30
+    cut 10 9                    2  1234567  -
+
+    Failures: 3 tried, 1 cut off a switch, 1 not settled.
+
+    """
+}
+
+test "a failure's name can be pasted into any layout" (links: [(Bool, Bool, Bool); 5]) {
+  var text = "switch 7 3 12\n"
+  for (is_from_7, is_to_7, is_far) in links {
+    other = if is_far { 12 } else { 3 }
+    text.add("link {if is_from_7 { 7 } else { 3 }} {if is_to_7 { 7 } else { other }}\n")
+  }
+
+  plan = layout.parse(text)
+  for failure in failures.all(Simulation(plan, clean).network) {
+    [event] =
+      layout.parse("{text}at 5 {failure_name(plan, failure)}").events else panic("it's one event")
+    expect event.action == failure.action()
+  }
+}
