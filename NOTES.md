@@ -54,6 +54,8 @@ None.
 - The same layout, options and seed always give the same output.
 - `--survey` tries each single failure at T, the tick after the plain run ends. It's refused with
   `--trace`, with `--crashes` above 0, or if T is past tick 2^32 - 1. A trial may run on past that tick.
+- That refusal comes at once if the last event and the timers already put T too late, and the links
+  would last. Otherwise the plain run is made first, since one that doesn't settle exits with 1.
 - In a survey, the hub of a group is its lowest survivor even if that one is left all alone, so the
   switches that are cut off can be the larger part.
 - Trials that didn't settle all tie, so they're listed with crashes first, in the layout's order.

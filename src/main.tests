@@ -350,3 +350,10 @@ test "a survey is refused with a trace or with random crashes" with scenarios {
     expect run_command("farm --survey --crashes 0") == run_command("farm --survey")
   })
 }
+
+test "a survey is refused if no tick is left to try its failures at" with scenarios {
+  with_tool(() => {
+    expect run_command("- --survey", input: "switch 1 2\nlink 1 2\nat 4294967295 cut 1 2")
+      == refusal("--survey would try its failures past tick 4294967295")
+  })
+}

@@ -139,7 +139,7 @@ fn is_hopeless(network: Network, conditions: Conditions) -> Bool {
 
 // How long a complete tree has to last before the run may end. By then, whatever was in flight when
 // it formed has arrived, and has timed out unless it was renewed.
-fn settling_time(conditions: Conditions) -> Int { conditions.delay + conditions.timeout + 1 }
+pub fn settling_time(conditions: Conditions) -> Int { conditions.delay + conditions.timeout + 1 }
 
 // How long to wait after the last event, if a port can go `gap` ticks without news. Stale word
 // takes up to one exchange per switch to age out, and true word as many again to spread. This

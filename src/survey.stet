@@ -27,6 +27,7 @@ pub fn Survey.weak_point_count(self) -> Size {
 
 // Returns none if the plain run doesn't settle, and fails if it leaves no tick to try failures at.
 pub fn run(layout: Layout, conditions: Conditions) -> Survey? {
+  if is_sure_to_end_too_late(layout, conditions) { fail too_late() }
   var plain = Simulation(layout, conditions)
   verdict = plain.play(layout.events, (_, _) => {}, _ => {})
   if verdict is not :settled(_) { return none }
@@ -37,9 +38,17 @@ pub fn run(layout: Layout, conditions: Conditions) -> Survey? {
 }
 
 // A failure has to come at a tick that a layout could name, or it couldn't be reproduced.
-fn tick_after(end: Size) -> Ticks {
-  Ticks.of(end + 1)
-    else fail Error { message: "--survey would try its failures past tick {u32.max_value()}" }
+fn tick_after(end: Size) -> Ticks { Ticks.of(end + 1) else fail too_late() }
+
+// This saves half an hour's wait for a refusal. A run whose links might not last is left to take
+// its time, since one that doesn't settle is printed and not refused.
+fn is_sure_to_end_too_late(layout: Layout, conditions: Conditions) -> Bool {
+  earliest_end = (layout.events.last()?.tick else 0) + simulator.settling_time(conditions)
+  earliest_end >= u32.max_value() and conditions.can_sustain(layout.ids.size - 1)
+}
+
+fn too_late() -> Error {
+  Error { message: "--survey would try its failures past tick {u32.max_value()}" }
 }
 
 // Goes on from a copy of the plain run, which saves simulating all of that again for each failure.

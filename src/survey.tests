@@ -102,6 +102,17 @@ test "a trial that gives up, or whose tree wouldn't last, tells of no harm" {
 expect tick_after(4_294_967_294) == 4_294_967_295
 expect tick_after(4_294_967_295) fails Error { .. }
 
+test "a survey is refused without a run only if that would settle, and too late" {
+  // This run ends 12 ticks after its event, so 4,294,967,282 is the last that leaves a tick over.
+  pair = "switch 1 2\nlink 1 2\n"
+  expect run(layout.parse("{pair}at 50 mend 1 2"), clean)?.tick == 50 + 13
+  expect not is_sure_to_end_too_late(layout.parse("{pair}at 4294967282 mend 1 2"), clean)
+
+  late = layout.parse("{pair}at 4294967283 mend 1 2")
+  expect run(late, clean) fails Error { .. }
+  expect not is_sure_to_end_too_late(late, Conditions { ..clean, loss: 100 })
+}
+
 test "the worst come first: not settled, then most cut off, then the longest outage" {
   harms: List<Harm?> = [
     Harm { cut_off: [], interrupted: 1, outage: 7 },
