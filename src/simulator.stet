@@ -83,6 +83,11 @@ pub fn Simulation.play<E>(
 ) -> Verdict {
   claim if succeeds and result is not :gave_up { rest.is_at_rest(@network) }
   claim if succeeds and result is :settled(_) { will_last(@network, @conditions) }
+  claim if succeeds and result is :gave_up {
+    waited = @now - (events.last()?.tick else 0)
+    waited >= 2 * @network.nodes.size * (@conditions.delay + @conditions.timeout)
+      or not @conditions.can_sustain(max(@network.tree_size(), 1))
+  }
 
   var pending = Deque.of(events), tracer = Tracer(@network)
   last_event_at = events.last()?.tick else 0
