@@ -1,13 +1,33 @@
 // Finds which nodes are joined to which, by some of a network's links.
-import ./network { Network }
+import ./network { Hop, Network }
+
+part proofs/flooding
 
 // Gives each node a label, which it shares with just those that the open links join it to.
 pub fn label(network: Network, is_open: [Bool]) -> List<Size?> {
   require is_open.size == network.links.size
+  claim result.size == network.nodes.size
+  claim every from in 0..result.size {
+    every to in 0..result.size {
+      (result[from] == result[to]) == are_joined(network, is_open, from, to)
+    }
+  }
 
   var labels: List<Size?> = List.filled(network.nodes.size, none)
   for start in 0..network.nodes.size {
+    invariant labels.size == network.nodes.size
+    invariant every done in 0..start { labels[done] is not none }
+    invariant is_sound(network, is_open, labels) and is_closed(network, is_open, labels)
+
     if labels[start] is none { flood(network, is_open, start, edit labels) }
+  }
+
+  prove every from in 0..labels.size {
+    every to in 0..labels.size {
+      (labels[from] == labels[to]) == are_joined(network, is_open, from, to)
+    }
+  } by {
+    labels_tell_groups(network, is_open, labels, from, to)
   }
 
   labels
@@ -15,15 +35,75 @@ pub fn label(network: Network, is_open: [Bool]) -> List<Size?> {
 
 // Labels the group that `start` is in, with `start`.
 fn flood(network: Network, is_open: [Bool], start: Size, edit labels: [Size?]) {
+  proved require is_open.size == network.links.size and labels.size == network.nodes.size
+  proved require start < labels.size and labels[start] is none
+  proved require is_sound(network, is_open, labels) and is_closed(network, is_open, labels)
+  claim is_sound(network, is_open, labels) and is_closed(network, is_open, labels)
+  claim labels[start] is not none
+  claim every at, was in old labels { was is none or labels[at] == was }
+
+  proof joined_to_itself(network, is_open, start)
   labels[start] = start
   var frontier: List<Size> = [start]
   while frontier.pop() is some(node) {
-    for hop in network.nodes[node].exits {
+    invariant labels[start] == start
+    invariant every at, was in old labels {
+      labels[at] == was or (was is none and labels[at] == start)
+    }
+
+    invariant every at in frontier {
+      at < labels.size and labels[at] == start and (old labels)[at] is none
+    }
+
+    invariant is_sound(network, is_open, labels)
+    invariant every at in 0..labels.size {
+      labels[at] is none or frontier.has(at) or has_spread(network, is_open, labels, at)
+    }
+
+    for number, hop in network.nodes[node].exits {
+      invariant labels[start] == start and labels[node] == start
+      invariant every at, was in old labels {
+        labels[at] == was or (was is none and labels[at] == start)
+      }
+
+      invariant every at in frontier {
+        at < labels.size and labels[at] == start and (old labels)[at] is none
+      }
+
+      invariant is_sound(network, is_open, labels)
+      invariant every at in 0..labels.size {
+        at == node
+          or labels[at] is none
+          or frontier.has(at)
+          or has_spread(network, is_open, labels, at)
+      }
+
+      invariant every done in network.nodes[node].exits[..number] {
+        not is_open[done.link] or labels[network.target(done)] is not none
+      }
+
       next = network.target(hop)
       if is_open[hop.link] and labels[next] is none {
+        proof joined_by_one_more(network, is_open, hop, start)
         labels[next] = start
         frontier.push(next)
       }
     }
   }
+}
+
+// The hops lead from one node to the other, over open links.
+pub spec fn is_path(network: Network, is_open: [Bool], from: Int, hops: [Hop], to: Int) -> Bool {
+  hop = hops.first() else return from == to
+  hop.link < network.links.size
+    and is_open.get(hop.link) == true
+    and network.source(hop) == from
+    and is_path(network, is_open, network.target(hop), hops[1..], to)
+}
+
+pub spec data Path { hops: List<Hop> }
+
+pub spec fn are_joined(network: Network, is_open: [Bool], from: Int, to: Int) -> Bool {
+  opaque
+  any path: Path { is_path(network, is_open, from, path.hops, to) }
 }
