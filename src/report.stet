@@ -116,6 +116,8 @@ pub fn survey_summary(layout: Layout, survey: Survey) -> Text {
 }
 
 fn trial_row(layout: Layout, trial: Trial) -> List<Text> {
+  claim if trial.harm is none { result.size == 4 and result[3] == "NOT SETTLED" }
+
   name = failure_name(layout, trial.failure)
   harm = trial.harm else return [name, "?", "?", "NOT SETTLED"]
   ids = harm.cut_off.map(node => "{layout.ids[node]}")

@@ -1,8 +1,9 @@
 // Tries each single failure on a network that has settled, and measures who loses traffic.
 import parallel
 import ./conditions { Conditions }
-import ./failures { Failure }
+import ./failures { Failure, are_just_those_cut_off, can_happen }
 import ./layout { Error, Event, Layout }
+import ./rest
 import ./simulator { Outcome, Simulation }
 import ./switch { Ticks }
 
@@ -27,13 +28,42 @@ pub fn Survey.weak_point_count(self) -> Size {
 
 // Returns none if the plain run doesn't settle, and fails if it leaves no tick to try failures at.
 pub fn run(layout: Layout, conditions: Conditions) -> Survey? {
+  claim if succeeds and result is some(survey) {
+    survey.plain.verdict is :settled(_)
+      and rest.is_at_rest(survey.plain.network)
+      and survey.tick == survey.plain.ticks + 1
+  }
+
+  // Each failure is tried once, and its trial names just the switches that it cuts off.
+  claim if succeeds and result is some(survey) {
+    every failure: Failure {
+      survey.trials.count(trial => trial.failure == failure)
+        == if can_happen(survey.plain.network, failure) { 1 } else { 0 }
+    }
+  }
+
+  claim if succeeds and result is some(survey) {
+    every trial in survey.trials {
+      if trial.harm is some(harm) {
+        are_just_those_cut_off(survey.plain.network, trial.failure, harm.cut_off)
+      }
+    }
+  }
+
   if is_sure_to_end_too_late(layout, conditions) { fail too_late() }
   var plain = Simulation(layout, conditions)
   verdict = plain.play(layout.events, (_, _) => {}, _ => {})
   if verdict is not :settled(_) { return none }
 
   tick = tick_after(plain.now)
-  trials = parallel.map(failures.all(plain.network), failure => try_alone(plain, tick, failure))
+  to_try = failures.all(plain.network)
+  trials = parallel.map(to_try, failure => try_alone(plain, tick, failure))
+  prove every failure: Failure {
+    trials.count(trial => trial.failure == failure) == to_try.count_of(failure)
+  } by {
+    counts_match(trials, to_try, failure)
+  }
+
   Survey { plain: plain.outcome(verdict), tick, trials: worst_first(trials) }
 }
 
@@ -53,6 +83,15 @@ fn too_late() -> Error {
 
 // Goes on from a copy of the plain run, which saves simulating all of that again for each failure.
 fn try_alone(plain: Simulation, tick: Ticks, failure: Failure) -> Trial {
+  claim result.failure == failure
+  claim if result.harm is some(harm) {
+    are_just_those_cut_off(plain.network, failure, harm.cut_off)
+  }
+
+  claim if result.harm is not none {
+    any Simulation.play(_, _, _, _, _) returned verdict { verdict is :settled(_) }
+  }
+
   survivors = failures.survivors(plain.network, failure)
   var trial = copy plain, ticks_parted = List.filled(plain.network.nodes.size, 0)
   verdict = trial.play(
@@ -74,8 +113,15 @@ fn try_alone(plain: Simulation, tick: Ticks, failure: Failure) -> Trial {
 
 // Trials that tie stay in the order that they're in.
 fn worst_first(trials: [Trial]) -> List<Trial> {
+  claim is_permutation(result, trials)
+
   trials.sorted_by(trial => match trial.harm {
     none => (0, 0, 0)
     some(harm) => (1, -harm.cut_off.size, -harm.outage)
   })
+}
+
+proof fn counts_match(trials: [Trial], tried: [Failure], failure: Failure) {
+  require trials.size == tried.size, every at, trial in trials { trial.failure == tried[at] }
+  claim trials.count(trial => trial.failure == failure) == tried.count_of(failure)
 }
