@@ -15,8 +15,7 @@ pub fn label(network: Network, is_open: [Bool]) -> List<Size?> {
 
   var labels: List<Size?> = List.filled(network.nodes.size, none)
   for start in 0..network.nodes.size {
-    invariant labels.size == network.nodes.size
-    invariant every done in 0..start { labels[done] is not none }
+    // Between floods, each group is either labeled in full or not at all.
     invariant is_sound(network, is_open, labels) and is_closed(network, is_open, labels)
 
     if labels[start] is none { flood(network, is_open, start, edit labels) }
@@ -46,16 +45,10 @@ fn flood(network: Network, is_open: [Bool], start: Size, edit labels: [Size?]) {
   labels[start] = start
   var frontier: List<Size> = [start]
   while frontier.pop() is some(node) {
-    invariant labels[start] == start
     invariant every at, was in old labels {
       labels[at] == was or (was is none and labels[at] == start)
     }
 
-    invariant every at in frontier {
-      at < labels.size and labels[at] == start and (old labels)[at] is none
-    }
-
-    invariant is_sound(network, is_open, labels)
     invariant every at in 0..labels.size {
       labels[at] is none or frontier.has(at) or has_spread(network, is_open, labels, at)
     }

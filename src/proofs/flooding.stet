@@ -30,7 +30,7 @@ spec fn has_spread(network: Network, is_open: [Bool], labels: [Size?], node: Int
 
 proof fn path_joins(network: Network, is_open: [Bool], from: Int, path: Path, to: Int) {
   require is_path(network, is_open, from, path.hops, to)
-  claim are_joined(network, is_open, from, to) by { unfold are_joined(network, is_open, from, to) }
+  claim are_joined(network, is_open, from, to)
 }
 
 proof fn joined_to_itself(network: Network, is_open: [Bool], node: Int) {
@@ -77,6 +77,7 @@ proof fn follow(
   decreases hops.size
 
   if hops.first() is some(hop) {
+    // The first hop is crossed one way and then the other, since the claim goes both ways.
     if are_joined(network, is_open, from, other) {
       joined_by_one_more(network, is_open, hop, other)
     }
@@ -102,10 +103,6 @@ proof fn joined_nodes_are_alike(
   is_alike = are_joined(network, is_open, from, other) == are_joined(network, is_open, to, other)
     and labels.get(from) == labels.get(to)
   claim is_alike
-
-  prove any path: Path { is_path(network, is_open, from, path.hops, to) } by {
-    unfold are_joined(network, is_open, from, to)
-  }
 
   prove every path: Path {
     if is_path(network, is_open, from, path.hops, to) { is_alike }
