@@ -11,9 +11,11 @@ links end up carrying traffic.
     tmp/main layouts/farm.txt                         # what happened, then each switch and link
     tmp/main layouts/farm.txt --trace                 # also each change of a root or a link
     tmp/main layouts/farm.txt --loss 40 --crashes 10 --seed 7
+    tmp/main layouts/farm.txt --survey                # try every single failure
 
 `--help` lists the options. The exit code is 0 if the network settled, 1 if it didn't, 2 for a bad
-layout or option, and 3 if the output couldn't be written. A closed pipe ends it quietly with 141.
+layout or option, and 3 if the output couldn't be written. A closed pipe ends it quietly with 141. A
+survey can also exit with 4, as below.
 
 A layout has one statement on each line, and names only what earlier lines have declared:
 
@@ -25,6 +27,50 @@ A layout has one statement on each line, and names only what earlier lines have 
     at 300 restart 1
     at 500 cut 2 3 cable 2  # `cable N` is only needed where there are several
     at 700 mend 2 3 cable 2
+
+## Surveying every single failure
+
+`--survey` tells whether a site survives any one failure, who would lose traffic, and for how long.
+
+First comes the *plain run*: the layout as usual, events and all. If that doesn't settle, it's printed
+as usual and nothing is tried. Otherwise T is the tick after it ends. Each of these is then tried alone
+at tick T, with no repair: the crash of each switch that's up, and the cut of each link that's
+forwarding or blocked. This is a ring of switches 1 to 4, with 5 and then 6 hanging from 3, under
+`--loss 0 --repeat 0 --delay 1`. Some rows are left out.
+
+    Settled at tick 7, as one tree.
+    Each failure is tried alone, at tick 70.
+
+    failure  interrupted  outage  cut off
+    crash 3            0       0  5 6
+    cut 1 2            4      61  -
+    cut 3 4            0       0  -
+
+    Failures: 12 tried, 4 cut off a switch, 0 not settled.
+
+A living switch's *hub* is the lowest switch still living in the group that it was in before.
+
+- **cut off** lists the living switches that no working links can join to their hubs.
+- **interrupted** counts the other living switches that, at the end of some tick from T on, had no path
+  of links carrying traffic to their hubs. A re-election can do that too.
+- **outage** is the most such ticks, in all, that any one interrupted switch had.
+
+A trial that doesn't settle shows `?` for both numbers and `NOT SETTLED` in the last column. The worst
+come first: those, then the most switches cut off, then the longest outage. Ties go to crashes before
+cuts, and then to the layout's order.
+
+To look into a row, paste it into the layout after `at T`, as in `at 70 cut 1 2`. Run that with the same
+options and seed, and `--trace` in place of `--survey`. It goes exactly as the trial did.
+
+| Exit code | When |
+|-|-|
+| 0 | The plain run ends as one tree, every trial settles, and no failure cuts off a switch. |
+| 1 | The plain run or a trial doesn't settle. |
+| 2 | It's given with `--trace`, or with `--crashes` above 0, or T is past tick 2^32 - 1. |
+| 4 | Everything settles, but a failure cuts off a switch, or the plain run doesn't end as one tree. |
+
+Each trial goes on from a copy of the plain run, and they share the machine's cores. On four, a grid of
+100 whose last event is at tick 100,000 takes about 2 seconds, and a grid of 1,024 half a minute.
 
 ## The rules of a switch
 
@@ -88,6 +134,14 @@ that finish: that nothing panics isn't proved.
     a link in use is silent for a whole timeout (`stays_at_rest`).
 - A run isn't given up until twice the time for word to age out has passed since its last event,
   unless the estimate below says that its links wouldn't last.
+- **A survey hides no weak point** (`run` in src/survey.stet). Of the network that the plain run leaves,
+  each switch that's up and each link that works has exactly one trial, and there are no others. A
+  trial that settles lists just the living switches that no path of working links joins to their hubs
+  (`are_just_those_cut_off` in src/failures.stet). Turning trials into the printed table is only tested.
+- A trial has no forwarding loop, since `never_loops` covers every network. It gets numbers only if it
+  passes the same check for being settled as any run, and otherwise its row says NOT SETTLED.
+- A survey exits with 0 only if the plain run settled with one root, and every trial settled and cut off
+  nobody.
 
 ## What's only tested
 
@@ -98,6 +152,11 @@ that finish: that nothing panics isn't proved.
   counted on a simulated link, and settled networks with no loss are run on to see that they hold.
 - That the simulated network is the layout's, and that its events happen when the layout says.
 - The tick that the verdict names, and the trace. Both are compared with a replay of random runs.
+- That a survey's trial goes as the layout would with that event added, and its `interrupted` and
+  `outage`. Each trial of random surveys is compared with the trace of a whole run of its own.
+- The order of a survey's rows and of the switches in them, that a failure's name can be pasted, and
+  the refusals. No real layout is known to settle and then have a trial that doesn't, so that row and
+  its exit code are tested on made-up trials.
 - Reading the layout and the options, the rates of the simulated faults, and the rest of the report.
 
 Random tests also look for loops. Two of them steer toward a ring that only an agreement's name keeps
