@@ -113,6 +113,8 @@ fn main() -> u8 {
     simulate_and_print returned true or survey_and_print returned 0 or cli.report called
   }
 
+  claim every survey_and_print(_, _) returned code { result == code }
+
   options = cli.read<Options>("linktree") catch e { return cli.report(e) }
   var plan = read_layout(options.file) catch e {
     return match e {
