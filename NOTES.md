@@ -19,6 +19,8 @@ None.
 8. Every row of a survey can be reproduced by adding its failure to the layout at tick T. No trial
    affects another.
 9. Rules 1 and 6 hold for each trial of a survey, as for any other run.
+10. A link's own loss decides the fate of that link's messages, both ways, and of no other link's.
+11. A layout with no `loss` in it gives exactly the output that it gave before links could have one.
 
 ## Other rules
 
@@ -28,6 +30,11 @@ None.
   could have, so no layout is too large for it.
 - A tree has to last 100,000 hellos on average to be called settled. So with the default timers, a
   handful of switches is reported as not settled from about `--loss 50`, and a thousand from about 37.
+  Each link in use counts at its own loss, and a blocked link doesn't count.
+- Loss isn't a cost, so the switches don't avoid a link that loses too much. If the cheapest tree needs
+  it, the run or the trial is reported as not settled, even where a better link is spare.
+- Giving every link `loss P` prints just what `--loss P` does, whatever `--loss` is.
+- Only the complaint about a `link` line with `loss` in it mentions `[loss P]`, because of rule 11.
 - If every switch is down, the run says so. It exits with 0 without `--survey`. With it, there's
   nothing to try and no tree, so it exits with 4.
 - Late ticks may be slow to reach: one near 2^32 takes half an hour even with five switches.
@@ -45,8 +52,9 @@ None.
   at four timeouts for each crash, it would run past the last tick that's allowed.
 - A run ends once the tree has stayed complete for `delay + timeout + 1` ticks after the last event,
   and every message that's held or in flight is up to date. It gives up if that isn't in sight after
-  10 times as long, plus `4 * (timeout + delay)` ticks for each switch. If the links in use wouldn't
-  last anyway, it gives up at `4 * (hello + delay)` for each switch, where that's sooner.
+  10 times as long, plus `4 * (timeout + delay)` ticks for each switch. If as many links as are in use
+  wouldn't last anyway, even the layout's least lossy ones, it gives up at `4 * (hello + delay)` for
+  each switch, where that's sooner.
 - A tree that's right but wouldn't last is shown, and reported as not settled, with exit code 1.
 - "Settled at tick N" tells since when the tree that's shown has been complete. An event that changes
   the tree without breaking it, such as the crash of a leaf, makes a new complete tree. One that
@@ -54,8 +62,9 @@ None.
 - The same layout, options and seed always give the same output.
 - `--survey` tries each single failure at T, the tick after the plain run ends. It's refused with
   `--trace`, with `--crashes` above 0, or if T is past tick 2^32 - 1. A trial may run on past that tick.
-- That refusal comes at once if the last event and the timers already put T too late, and the links
-  would last. Otherwise the plain run is made first, since one that doesn't settle exits with 1.
+- That refusal comes at once if the last event and the timers already put T too late, and even a tree
+  of the lossiest links would last. Otherwise the plain run is made first, since one that doesn't
+  settle exits with 1.
 - In a survey, the hub of a group is its lowest survivor even if that one is left all alone, so the
   switches that are cut off can be the larger part.
 - Trials that didn't settle all tie, so they're listed with crashes first, in the layout's order.
