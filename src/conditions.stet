@@ -16,19 +16,26 @@ pub data Conditions {
 // that's at least this many hellos away.
 const hellos_to_last = 100_000
 
-// Whether a tree of this many links can be expected to last. Either end of each could time out.
-pub fn Conditions.can_sustain(self, link_count: Size) -> Bool {
-  2.0 * F64(link_count) * @chance_of_timeout() * F64(hellos_to_last) <= 1.0
+// Whether a tree whose links have these losses can be expected to last. Either end of each could
+// time out. Links with the same loss are taken together, since adding them one by one would round
+// differently, and could tip a tree that's right at the limit.
+pub fn Conditions.can_sustain(self, losses: [Percent]) -> Bool {
+  var timeouts = 0.0
+  for alike in losses.sorted().chunks_by(loss => loss) {
+    timeouts += 2.0 * F64(alike.size) * @chance_of_timeout(alike[0]) * F64(hellos_to_last)
+  }
+
+  timeouts <= 1.0
 }
 
 // The chance that every hello after some message is lost, or too late to keep its port from timing
 // out. It errs on the high side, by taking that message to be as quick as can be, and no hello to
 // be repeated.
-fn Conditions.chance_of_timeout(self) -> F64 {
+fn Conditions.chance_of_timeout(self, loss: Percent) -> F64 {
   var chance = 1.0
   for count in 1..=@timeout / @hello {
     ticks_left = @timeout + 1 - count * @hello
-    in_time = F64((100 - @loss) * min(ticks_left, @delay)) / F64(100 * @delay)
+    in_time = F64((100 - loss) * min(ticks_left, @delay)) / F64(100 * @delay)
     chance *= 1.0 - in_time
   }
 

@@ -32,6 +32,7 @@ pub data Outcome { network: Network, ticks: Size, verdict: Verdict, counts: Coun
 // All that a run's future depends on, dice included, so a copy goes on just as the original would.
 pub type Simulation {
   conditions: Conditions,
+  losses: List<Percent>,  // One for each link.
   pub readonly network: Network,
   rng: random.Rng,
   pub readonly now: Size = 0,
@@ -57,14 +58,16 @@ pub fn run<E>(
   is_traced: Bool = false,
 ) -> Outcome {
   claim if succeeds and result.verdict is not :gave_up { rest.is_at_rest(result.network) }
-  claim if succeeds and result.verdict is :settled(_) { will_last(result.network, conditions) }
+  claim if succeeds and result.verdict is :settled(_) {
+    will_last(result.network, link_losses(layout, conditions), conditions)
+  }
 
   // While its links could last, a network gets the time in which word of a lost root is sure to be
   // gone (see `wait`), and as long again for true word to spread.
   claim if succeeds and result.verdict is :gave_up {
     waited = result.ticks - (layout.events.last()?.tick else 0)
     waited >= 2 * layout.ids.size * (conditions.delay + conditions.timeout)
-      or not conditions.can_sustain(max(result.network.tree_size(), 1))
+      or is_hopeless(result.network, link_losses(layout, conditions), conditions)
   }
 
   var simulation = Simulation(layout, conditions)
@@ -82,11 +85,11 @@ pub fn Simulation.play<E>(
   is_traced: Bool = false,
 ) -> Verdict {
   claim if succeeds and result is not :gave_up { rest.is_at_rest(@network) }
-  claim if succeeds and result is :settled(_) { will_last(@network, @conditions) }
+  claim if succeeds and result is :settled(_) { will_last(@network, @losses, @conditions) }
   claim if succeeds and result is :gave_up {
     waited = @now - (events.last()?.tick else 0)
     waited >= 2 * @network.nodes.size * (@conditions.delay + @conditions.timeout)
-      or not @conditions.can_sustain(max(@network.tree_size(), 1))
+      or is_hopeless(@network, @losses, @conditions)
   }
 
   var pending = Deque.of(events), tracer = Tracer(@network)
@@ -116,7 +119,7 @@ pub fn Simulation.play<E>(
     if @shape is not none {
       if now - max(@since, last_event_at) < settling_time(@conditions) { continue }
       if rest.is_at_rest(@network) {
-        return if will_last(@network, @conditions) { :settled(@since) } else { :fragile }
+        return if will_last(@network, @losses, @conditions) { :settled(@since) } else { :fragile }
       }
     }
 
@@ -125,21 +128,27 @@ pub fn Simulation.play<E>(
     waited = now - last_event_at
     if waited >= patience(@network, @conditions, @conditions.timeout)
         or (waited >= patience(@network, @conditions, @conditions.hello)
-          and is_hopeless(@network, @conditions)) {
+          and is_hopeless(@network, @losses, @conditions)) {
       return :gave_up
     }
   }
 }
 
 // A network at rest changes only if a link in use times out. Is that rare enough?
-fn will_last(network: Network, conditions: Conditions) -> Bool {
-  conditions.can_sustain(network.tree_size())
+fn will_last(network: Network, losses: [Percent], conditions: Conditions) -> Bool {
+  var in_use = List<Percent>()
+  for link, loss in losses {
+    if network.carries_traffic(link) { in_use.push(loss) }
+  }
+
+  conditions.can_sustain(in_use)
 }
 
-// Even the links that are in use now wouldn't last, and a complete tree has at least as many. If
+// A complete tree has at least as many links as are in use now, and even the best that many
+// wouldn't last. Those in use can't be judged themselves, since a lossy one may yet be blocked. If
 // none is in use, one is taken to be needed, since a network that needs none soon settles.
-fn is_hopeless(network: Network, conditions: Conditions) -> Bool {
-  not conditions.can_sustain(max(network.tree_size(), 1))
+fn is_hopeless(network: Network, losses: [Percent], conditions: Conditions) -> Bool {
+  not conditions.can_sustain(losses.sorted().first_items(max(network.tree_size(), 1)))
 }
 
 // How long a complete tree has to last before the run may end. By then, whatever was in flight when
@@ -164,7 +173,13 @@ pub fn Simulation.new(layout: Layout, conditions: Conditions) -> Simulation {
   var network = Network()
   for id in layout.ids { network.add_switch(id, settings) }
   for cable in layout.cables { network.add_link(cable.first, cable.second, cable.cost) }
-  Simulation { conditions, network, rng: random.new(conditions.seed) }
+  losses = link_losses(layout, conditions)
+  Simulation { conditions, losses, network, rng: random.new(conditions.seed) }
+}
+
+// The percent of each link's messages that are lost.
+pub fn link_losses(layout: Layout, conditions: Conditions) -> List<Percent> {
+  layout.cables.map(_ => conditions.loss)
 }
 
 pub fn Simulation.outcome(take self, verdict: Verdict) -> Outcome {
@@ -295,7 +310,7 @@ fn Simulation.send(edit self, link: Size, side: Side) {
   }
 
   @counts.sent += 1
-  if @happens(@conditions.loss) {
+  if @happens(@losses[link]) {
     @counts.lost += 1
     @network.send(link, side, [])
   } else if @happens(@conditions.repeat) {

@@ -275,7 +275,8 @@ test "a settled network that's run on keeps its tree, whatever its timers are" (
   }
 
   if outcome.verdict is :settled(_) {
-    var simulation = Simulation { conditions, network: outcome.network, rng, now: outcome.ticks }
+    start = Simulation(plan, conditions)
+    var simulation = Simulation { ..start, network: outcome.network, rng, now: outcome.ticks }
     tree_then = tree_of(simulation.network)
     for _ in 0..200 {
       simulation.step()

@@ -74,7 +74,9 @@ fn tick_after(end: Size) -> Ticks { Ticks.of(end + 1) else fail too_late() }
 // its time, since one that doesn't settle is printed and not refused.
 fn is_sure_to_end_too_late(layout: Layout, conditions: Conditions) -> Bool {
   earliest_end = (layout.events.last()?.tick else 0) + simulator.settling_time(conditions)
-  earliest_end >= u32.max_value() and conditions.can_sustain(layout.ids.size - 1)
+  losses = simulator.link_losses(layout, conditions).sorted()
+  worst_tree = losses.last_items(layout.ids.size - 1)
+  earliest_end >= u32.max_value() and conditions.can_sustain(worst_tree)
 }
 
 fn too_late() -> Error {
