@@ -4,7 +4,7 @@ import ./switch { Ticks }
 pub type Percent = Int where 0 <= it <= 100
 
 pub data Conditions {
-  loss: Percent,    // The chance that a message is lost.
+  loss: Percent,    // The chance that a message is lost, on a link with no loss of its own.
   repeat: Percent,  // The chance that one which isn't lost arrives twice.
   delay: Ticks,     // Each copy takes from one tick to this many.
   hello: Ticks,

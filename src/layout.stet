@@ -1,4 +1,5 @@
 // Reads a layout file: the switches, the links between them, and what happens to them when.
+import ./conditions { Percent }
 import ./switch { Id, LinkCost, Ticks }
 
 // Switches and links are referred to by their positions in the layout's lists.
@@ -6,6 +7,7 @@ pub data Cable {
   first: Size,
   second: Size,
   cost: LinkCost,
+  loss: Percent? = none,      // Takes the place of the run's loss on this link.
   parallel_number: Size = 1,  // Counts the cables between the same two switches, from 1.
 }
 
@@ -52,8 +54,15 @@ fn Reader.add_line(edit self, words: [Str]) {
   match words {
     [] => {}
     ["switch", _, ..] => for word in words[1..] { @add_switch(word) }
-    ["link", first, second] => @add_link(first, second, 1)
-    ["link", first, second, "cost", cost] => @add_link(first, second, parse_cost(cost))
+    ["link", first, second] => @add_link(first, second, 1, none)
+    ["link", first, second, "cost", cost] => @add_link(first, second, parse_cost(cost), none)
+    ["link", first, second, "loss", loss] => @add_link(first, second, 1, parse_loss(loss))
+    ["link", first, second, "cost", cost, "loss", loss] => {
+      @add_link(first, second, parse_cost(cost), parse_loss(loss))
+    }
+    ["link", ..] if words.has("loss") => fail Error {
+      message: "expected `link ID ID [cost N] [loss P]`",
+    }
     ["at", tick, ..] => {
       event = Event { tick: parse_tick(tick), action: @parse_action(words[2..]) }
       @layout.events.push(event)
@@ -71,12 +80,12 @@ fn Reader.add_switch(edit self, word: Str) {
   @layout.ids.push(id)
 }
 
-fn Reader.add_link(edit self, first_id: Str, second_id: Str, cost: LinkCost) {
+fn Reader.add_link(edit self, first_id: Str, second_id: Str, cost: LinkCost, loss: Percent?) {
   first = @find_node(first_id)
   second = @find_node(second_id)
   edit parallel = @links_by_nodes.get_or_insert(unordered(first, second), [])
   parallel.push(@layout.cables.size)
-  @layout.cables.push(Cable { first, second, cost, parallel_number: parallel.size })
+  @layout.cables.push(Cable { first, second, cost, loss, parallel_number: parallel.size })
 }
 
 fn Reader.parse_action(self, words: [Str]) -> Action {
@@ -120,6 +129,11 @@ fn parse_id(word: Str) -> Id {
 fn parse_cost(word: Str) -> LinkCost {
   if word.parse_digits(10) is some(number) and LinkCost.of(number) is some(cost) { return cost }
   fail Error { message: "`{word}` isn't a cost from 1 to {u32.max_value()}" }
+}
+
+fn parse_loss(word: Str) -> Percent {
+  if word.parse_digits(10) is some(number) and Percent.of(number) is some(loss) { return loss }
+  fail Error { message: "`{word}` isn't a loss from 0 to 100" }
 }
 
 fn parse_tick(word: Str) -> Ticks {

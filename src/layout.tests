@@ -34,6 +34,15 @@ test "reads every kind of line, and sorts the events by time" {
   }
 }
 
+test "each cable may end with a loss of its own" {
+  text = "switch 1 2\nlink 1 2 loss 0\nlink 1 2\nlink 2 1 cost 19 loss 100  # radio"
+  expect parse(text).cables == [
+    Cable { first: 0, second: 1, cost: 1, loss: 0 },
+    Cable { first: 0, second: 1, cost: 1, loss: none, parallel_number: 2 },
+    Cable { first: 1, second: 0, cost: 19, loss: 100, parallel_number: 3 },
+  ]
+}
+
 expect parse("switch 0 9223372036854775807\r\n").ids == [0, Int.max_value()]
 expect parse("switch 1 2  # the barns\rlink 1 2\r").cables.size == 1
 expect parse("# nothing\n") fails Error { message: "the layout has no switches" }
@@ -66,6 +75,15 @@ test complaint {
   "link 1 4"                   => "line 4: no earlier line declares switch 4"
   "link 1 3 cost 0"            => "line 4: `0` isn't a cost from 1 to 4294967295"
   "link 1 3 cost 4294967296"   => "line 4: `4294967296` isn't a cost from 1 to 4294967295"
+  "link 1 3 loss 101"          => "line 4: `101` isn't a loss from 0 to 100"
+  "link 1 3 loss -1"           => "line 4: `-1` isn't a loss from 0 to 100"
+  "link 1 3 cost 2 loss 2.5"   => "line 4: `2.5` isn't a loss from 0 to 100"
+  "link 1 3 loss 30%"          => "line 4: `30%` isn't a loss from 0 to 100"
+  "link 1 3 cost 0 loss 5"     => "line 4: `0` isn't a cost from 1 to 4294967295"
+  "link 1 3 loss"              => "line 4: expected `link ID ID [cost N] [loss P]`"
+  "link 1 3 cost 2 loss # 5"   => "line 4: expected `link ID ID [cost N] [loss P]`"
+  "link 1 3 loss 5 loss 5"     => "line 4: expected `link ID ID [cost N] [loss P]`"
+  "link 1 3 loss 5 cost 2"     => "line 4: expected `link ID ID [cost N] [loss P]`"
   "at 0 crash 1"               => "line 4: `0` isn't a tick from 1 to 4294967295"
   "at 5"                       => "line 4: expected `crash ID`, `restart ID`, `cut ID ID` or `mend ID ID`"
   "at 5 cut 1 3"               => "line 4: no earlier line links 1 and 3"

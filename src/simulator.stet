@@ -179,7 +179,7 @@ pub fn Simulation.new(layout: Layout, conditions: Conditions) -> Simulation {
 
 // The percent of each link's messages that are lost.
 pub fn link_losses(layout: Layout, conditions: Conditions) -> List<Percent> {
-  layout.cables.map(_ => conditions.loss)
+  layout.cables.map(cable => cable.loss else conditions.loss)
 }
 
 pub fn Simulation.outcome(take self, verdict: Verdict) -> Outcome {
