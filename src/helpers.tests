@@ -83,3 +83,12 @@ pub fn random_layout(edit rng: random.Rng) -> Layout {
 
   Layout { ids, cables, events }
 }
+
+// Gives about half of the links a loss of their own, which is often one of the extremes.
+pub fn with_random_losses(take plan: Layout, edit rng: random.Rng) -> Layout {
+  for edit cable in plan.cables {
+    if rng.below(2) == 0 { cable.loss = [0, 100, rng.between(1, 99)][rng.below(3)] }
+  }
+
+  plan
+}

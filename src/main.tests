@@ -587,3 +587,29 @@ test "a bad loss is refused, by its line" with scenarios {
       == refusal("line 3: expected `link ID ID [cost N] [loss P]`")
   })
 }
+
+test "a tree that needs too lossy a link isn't settled, though a good one is spare" with scenarios {
+  input = "switch 1 2\nlink 1 2 loss {each(60, 100)}\nlink 1 2 cost 5"
+  with_tool(() => {
+    result = run_command("- --loss 0", input: input)
+    expect result.exit_code == 1 and result.stdout.contains("NOT SETTLED")
+  })
+}
+
+test "a survey shows the failure that leaves only too lossy a link, and exits with 1"
+    with scenarios {
+  input = "switch 1 2\nlink 1 2\nlink 1 2 cost 5 loss {each(60, 100)}"
+  with_tool(() => {
+    result = run_command("- --survey --loss 0 --repeat 0 --delay 1", input: input)
+    expect result.exit_code == 1 and result.stdout.cut_text("\n\n").1 == """
+      failure          interrupted  outage  cut off
+      cut 1 2 cable 1            ?       ?  NOT SETTLED
+      crash 1                    0       0  -
+      crash 2                    0       0  -
+      cut 1 2 cable 2            0       0  -
+
+      Failures: 4 tried, 0 cut off a switch, 1 not settled.
+
+      """
+  })
+}

@@ -1,4 +1,4 @@
-import ./helpers { random_layout }
+import ./helpers { random_layout, with_random_losses }
 import ./model
 
 const clean = Conditions { loss: 0, repeat: 0, delay: 1, hello: 2, timeout: 10, seed: 1 }
@@ -312,4 +312,52 @@ test "messages are lost, repeated and delayed as the conditions say" {
   simulation.now = 5
   simulation.deliver_arrivals(0, 1)
   expect simulation.network.links[0].ends[1].inbox.size == later
+}
+
+test "a link's own loss decides for its messages both ways, and for no other link's" {
+  text = "switch 1 2\nlink 1 2 loss 0\nlink 1 2\nlink 2 1 loss 70\nlink 1 2 loss 100"
+  var simulation = Simulation(layout.parse(text), Conditions { ..stormy, repeat: 0 })
+  side = each(0, 1)
+  for _ in 0..10_000 {
+    for link in 0..4 { simulation.send(link, side) }
+  }
+
+  lost = simulation.network.links.map(link => 10_000 - link.ends[1 - side].inbox.size)
+  expect lost[0] == 0 and 2800 < lost[1] < 3200 and 6800 < lost[2] < 7200 and lost[3] == 10_000
+  expect simulation.counts.lost == lost.sum()
+}
+
+test "the same loss on every link goes as that loss for the run does" (seed: u32) {
+  var rng = random.new(seed)
+  plan = random_layout(edit rng)
+  loss = each(rng.between(0, 100), 100)
+  own = Layout { ..plan, cables: plan.cables.map(cable => layout.Cable { ..cable, loss }) }
+  conditions = Conditions { ..each(clean, stormy), seed }
+  outcome = run_quietly(own, Conditions { ..conditions, loss: rng.between(0, 100) })
+  expected = run_quietly(plan, Conditions { ..conditions, loss })
+  expect outcome.verdict == expected.verdict and outcome.ticks == expected.ticks
+  expect outcome.counts == expected.counts and outcome.network.nodes == expected.network.nodes
+}
+
+test "a layout with losses settles on the model's tree, just if that tree's links would last" (
+  seed: u32,
+) {
+  var rng = random.new(seed)
+  plan = with_random_losses(random_layout(edit rng), edit rng)
+  conditions = Conditions { ..each(clean, stormy), seed }
+  final_tree = model.final_tree(plan)
+  losses = final_tree.links.map(link => plan.cables[link].loss else conditions.loss)
+  outcome = run_quietly(plan, conditions)
+  expect (outcome.verdict is :settled(_)) == conditions.can_sustain(losses)
+  if outcome.verdict is not :gave_up { expect tree_of(outcome.network) == final_tree }
+}
+
+test "a run isn't given up for lossy links that are only in use while stale word ages out" {
+  // Once the root is dead, the tree is a star of cables round switch 2. The rest are radio hops.
+  var plan = doomed_mesh(32)
+  for edit cable in plan.cables {
+    if cable.second > 1 { cable.loss = 80 }
+  }
+
+  expect_right_tree(plan, Conditions { ..clean, hello: 1, timeout: 20, seed: each(1..4) })
 }

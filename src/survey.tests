@@ -74,8 +74,23 @@ test "each failure is tried once, as a whole run with that event would go, with 
 ) {
   set_time_limit(120s)
   var rng = random.new(seed)
-  plan = helpers.random_layout(edit rng)
-  conditions = Conditions { ..each(clean, stormy), seed }
+  expect_trials_match_reruns(helpers.random_layout(edit rng), Conditions {
+    ..each(clean, stormy),
+    seed,
+  })
+}
+
+test "that holds too if spare links have their own losses, which a trial may not stand" (
+  seed: u32,
+) {
+  set_time_limit(120s)
+  var rng = random.new(seed)
+  var plan = helpers.with_random_losses(helpers.random_layout(edit rng), edit rng)
+  for link in model.final_tree(plan).links { plan.cables[link].loss = 0 }
+  expect_trials_match_reruns(plan, Conditions { ..stormy, seed })
+}
+
+fn expect_trials_match_reruns(plan: Layout, conditions: Conditions) {
   survey = run(plan, conditions) else panic("it didn't settle")
   expect survey.tick == simulator.run(plan, conditions, (_, _) => {}).ticks + 1
 
@@ -111,6 +126,15 @@ test "a survey is refused without a run only if that would settle, and too late"
   late = layout.parse("{pair}at 4294967283 mend 1 2")
   expect run(late, clean) fails Error { .. }
   expect not is_sure_to_end_too_late(late, Conditions { ..clean, loss: 100 })
+}
+
+test "that refusal goes by the links' own losses" {
+  late = "at 4294967283 restart 1"
+  cable = layout.parse("switch 1 2\nlink 1 2 loss 0\n{late}")
+  expect run(cable, Conditions { ..clean, loss: 100 }) fails Error { .. }
+
+  radio = layout.parse("switch 1 2\nlink 1 2 loss 100\nlink 1 2 cost 5\n{late}")
+  expect not is_sure_to_end_too_late(radio, clean)
 }
 
 test "the worst come first: not settled, then most cut off, then the longest outage" {
