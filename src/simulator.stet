@@ -93,6 +93,7 @@ pub fn Simulation.play<E>(
   }
 
   var pending = Deque.of(events), tracer = Tracer(@network)
+  var hopeful_size = -1  // The most links in use that have been found not to be hopeless.
   last_event_at = events.last()?.tick else 0
   loop {
     now = @now + 1
@@ -126,10 +127,11 @@ pub fn Simulation.play<E>(
     // Word can wait at a port for up to a timeout. A network that can't settle anyway is only given
     // the time that it would take with no loss.
     waited = now - last_event_at
-    if waited >= patience(@network, @conditions, @conditions.timeout)
-        or (waited >= patience(@network, @conditions, @conditions.hello)
-          and is_hopeless(@network, @losses, @conditions)) {
-      return :gave_up
+    if waited >= patience(@network, @conditions, @conditions.timeout) { return :gave_up }
+    if waited >= patience(@network, @conditions, @conditions.hello)
+        and @network.tree_size() > hopeful_size {
+      if is_hopeless(@network, @losses, @conditions) { return :gave_up }
+      hopeful_size = @network.tree_size()
     }
   }
 }

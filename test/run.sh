@@ -26,6 +26,11 @@ diff "$here/farm.out" out
 expect_exit 1 "$PROGRAM" farm --loss 100
 expect_text out 'NOT SETTLED'
 
+# This takes a second, but would take minutes if the chance of a timeout were worked out at each tick.
+printf 'switch 1 2 3\nlink 1 2\nlink 2 3 loss 100\n' > radio
+expect_exit 1 timeout 30 "$PROGRAM" radio --timeout 200000
+expect_text out 'NOT SETTLED'
+
 expect_exit 2 "$PROGRAM" missing
 expect_text err 'no such file or folder'
 
