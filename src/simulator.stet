@@ -84,6 +84,7 @@ pub fn Simulation.play<E>(
   look: fn(Network),
   is_traced: Bool = false,
 ) -> Verdict {
+  claim @losses == old @losses
   claim if succeeds and result is not :gave_up { rest.is_at_rest(@network) }
   claim if succeeds and result is :settled(_) { will_last(@network, @losses, @conditions) }
   claim if succeeds and result is :gave_up {
@@ -165,6 +166,13 @@ fn patience(network: Network, conditions: Conditions, gap: Ticks) -> Int {
 }
 
 pub fn Simulation.new(layout: Layout, conditions: Conditions) -> Simulation {
+  claim result.losses.size == layout.cables.size and every link, cable in layout.cables {
+    result.losses[link] == match cable.loss {
+      some(own) => own
+      none => conditions.loss
+    }
+  }
+
   // Word that's older than the longest possible path must have gone round in a circle.
   settings = Settings {
     hello: conditions.hello,
@@ -311,6 +319,22 @@ fn Simulation.send(edit self, link: Size, side: Side) {
     if is_fading(old self, watch, @now) { is_fading(self, watch, @now) }
   }
 
+  // On either side, the dice and this link's loss alone decide whether the message is lost.
+  spec is_lost = next_roll(old @rng) < (old @losses)[link]
+  claim @counts.lost == old @counts.lost + if is_lost { 1 } else { 0 }
+  claim Network.send returned _
+  claim before Network.send(_, sent_on, sent_from, copies) {
+    sent_on == link and sent_from == side and copies.is_empty() == is_lost
+  }
+
+  // A link with no loss never loses one, and nothing gets across a link that loses them all.
+  claim if @losses[link] == 0 { @counts.lost == old @counts.lost }
+  claim if @losses[link] == 100 {
+    every packet in @network.links[link].ends[1 - side].inbox {
+      (old @network).links[link].ends[1 - side].inbox.has(packet)
+    }
+  }
+
   @counts.sent += 1
   if @happens(@losses[link]) {
     @counts.lost += 1
@@ -323,6 +347,12 @@ fn Simulation.send(edit self, link: Size, side: Side) {
     arrivals = [@arrival()]
     @network.send(link, side, arrivals)
   }
+}
+
+// The number from 0 to 99 that these dice would give next.
+fn next_roll(rng: random.Rng) -> Int {
+  var dice = copy rng
+  dice.below(100)
 }
 
 fn Simulation.happens(edit self, chance: Percent) -> Bool { @rng.below(100) < chance }
