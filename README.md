@@ -23,10 +23,29 @@ A layout has one statement on each line, and names only what earlier lines have 
     link 1 2                # costs 1
     link 2 3 cost 19
     link 2 3 cost 4         # a second cable between the same switches
+    link 1 3 loss 30        # loses 30% of its messages, whatever --loss is
     at 100 crash 1          # at tick 100
     at 300 restart 1
     at 500 cut 2 3 cable 2  # `cable N` is only needed where there are several
     at 700 mend 2 3 cable 2
+
+## Links with their own loss
+
+A `link` line may end with `loss P`, after its cost if it has one:
+
+    switch 1 2 5
+    link 1 2 loss 0           # buried cable
+    link 2 5 cost 19 loss 30  # a radio hop
+    link 5 1                  # follows --loss
+
+P is a whole number from 0 to 100. It's the percent of that link's messages that are lost, in each
+direction, and it takes the place of `--loss` there, whether it's higher or lower. Each cable has its
+own, and keeps it through cuts, mends and crashes, and in a survey. These messages count among those
+"lost at random".
+
+Loss isn't a cost, so the switches don't avoid a lossy link. A blocked link may lose everything, but if
+the cheapest tree needs one that loses too much to last, the run says NOT SETTLED. So does a survey's
+row for a failure that brings such a link into use. To keep a link spare, give it a higher cost.
 
 ## Surveying every single failure
 
@@ -91,7 +110,8 @@ seconds of simulation. One of 4,900 takes half a minute.
 
 Every tick is simulated, even a quiet one, so five switches take about 5 seconds to reach an event at
 tick 10,000,000. A `--delay` of thousands of hellos is slow too, since each tick looks at every message
-in flight.
+in flight. If a link that's needed loses everything and the rest are good, the run waits in full before
+it gives up, which takes over a minute on a grid of 1,024. So does each such trial of a survey.
 
 ## What "Settled" means
 
@@ -99,8 +119,9 @@ Three things have to hold. If one doesn't, the run says NOT SETTLED.
 
 1. The tree is *complete*: each switch has the right root and uplink, and that link carries traffic.
 2. The network is *at rest*: every message that's held or in flight is up to date.
-3. The tree will *last*: given the timers, the delay and the loss, a timeout on a link in use is on
-   average at least 100,000 hellos away. With no loss, `hello + delay - 1 <= timeout` is enough.
+3. The tree will *last*: given the timers, the delay and the loss of each link in use, a timeout on one
+   of them is on average at least 100,000 hellos away. With no loss, `hello + delay - 1 <= timeout` is
+   enough.
 
 ## What's proved
 
@@ -133,7 +154,11 @@ that finish: that nothing panics isn't proved.
   - It stays that way, with the same routes and the same ports forwarding, until there's an event or
     a link in use is silent for a whole timeout (`stays_at_rest`).
 - A run isn't given up until twice the time for word to age out has passed since its last event,
-  unless the estimate below says that its links wouldn't last.
+  unless the estimate below says that even its least lossy links wouldn't last.
+- **A link's own loss decides whether its messages are lost** (`Simulation.send` in src/simulator.stet).
+  A run starts each link with its own loss, or else `--loss`, and nothing that happens changes that.
+  In either direction, a message is lost at random just if the next roll of the dice is below that
+  link's loss. So none is lost at random at 0, and none gets across at 100.
 - **A survey hides no weak point** (`run` in src/survey.stet). Of the network that the plain run leaves,
   each switch that's up and each link that works has exactly one trial, and there are no others. A
   trial that settles lists just the living switches that no path of working links joins to their hubs
@@ -150,13 +175,16 @@ that finish: that nothing panics isn't proved.
 - **That such a silence is rare.** Every run that's called settled has passed an estimate of how often
   it would come (src/conditions.stet), but the estimate isn't proved. It's compared with the breaks
   counted on a simulated link, and settled networks with no loss are run on to see that they hold.
+- That the estimate is given the losses of just the links in use, and that a layout with losses settles
+  on the same tree as without them. Random layouts with mixed losses are compared with the same search.
+- That `loss P` on every link goes just as `--loss P` does, and that a layout with no `loss` prints
+  what it always has.
 - That the simulated network is the layout's, and that its events happen when the layout says.
 - The tick that the verdict names, and the trace. Both are compared with a replay of random runs.
 - That a survey's trial goes as the layout would with that event added, and its `interrupted` and
   `outage`. Each trial of random surveys is compared with the trace of a whole run of its own.
 - The order of a survey's rows and of the switches in them, that a failure's name can be pasted, and
-  the refusals. No real layout is known to settle and then have a trial that doesn't, so that row and
-  its exit code are tested on made-up trials.
+  the refusals.
 - Reading the layout and the options, the rates of the simulated faults, and the rest of the report.
 
 Random tests also look for loops. Two of them steer toward a ring that only an agreement's name keeps
