@@ -125,9 +125,10 @@ Three things have to hold. If one doesn't, the run says NOT SETTLED.
 
 ## What's proved
 
-All of it takes each switch's step to change its ports at once, a blocked port to pass no traffic in
-or out, the boot count to survive a crash, and messages not to be forged or garbled. It's about steps
-that finish: that nothing panics isn't proved.
+The proofs assume that a switch changes all its ports at once, that a blocked port passes no traffic in
+or out, that a switch's count of its boots survives a crash, and that no message is forged or garbled.
+They don't rule out a panic, or a run that never settles. Reading the layout and printing the results
+are only tested.
 
 - **There's never a forwarding loop.** That holds for any layout and after every step, whatever is
   lost, delayed, repeated, reordered, cut or crashed, and however the switches' clocks drift
@@ -152,17 +153,20 @@ that finish: that nothing panics isn't proved.
   - Each uplink forwards at both ends, and every other link is blocked at both ends
     (`other_links_are_blocked` in src/rest.stet).
   - It stays that way, with the same routes and the same ports forwarding, until there's an event or
-    a link in use is silent for a whole timeout (`stays_at_rest`).
-- A run isn't given up until twice the time for word to age out has passed since its last event,
-  unless the estimate below says that even its least lossy links wouldn't last.
+    either end of a link in use hears nothing new for a whole timeout (`stays_at_rest`).
+- After its last event, a run gets at least `2 * (delay + timeout)` ticks for each switch before it's
+  given up, unless it's judged hopeless. That's meant for a run in which even the least lossy links
+  wouldn't last, but the judgment is only tested.
 - **A link's own loss decides whether its messages are lost** (`Simulation.send` in src/simulator.stet).
   A run starts each link with its own loss, or else `--loss`, and nothing that happens changes that.
-  In either direction, a message is lost at random just if the next roll of the dice is below that
-  link's loss. So none is lost at random at 0, and none gets across at 100.
-- **A survey hides no weak point** (`run` in src/survey.stet). Of the network that the plain run leaves,
-  each switch that's up and each link that works has exactly one trial, and there are no others. A
-  trial that settles lists just the living switches that no path of working links joins to their hubs
-  (`are_just_those_cut_off` in src/failures.stet). Turning trials into the printed table is only tested.
+  In either direction, a message is lost at random exactly when a random number from 0 to 99 is below
+  that loss. So none is lost at random at 0, and none gets across at 100. That the messages which
+  aren't lost do arrive is only tested.
+- **A survey tries every single failure** (`run` in src/survey.stet). Each switch that's up and each
+  link that works at the end of the plain run gets exactly one trial, and there are no others.
+- **A trial that settles lists exactly the switches that are cut off** (`are_just_those_cut_off` in
+  src/failures.stet). One that doesn't settle lists none, so a NOT SETTLED row may hide a failure that
+  cuts off a switch, and the total of such failures leaves it out.
 - A trial has no forwarding loop, since `never_loops` covers every network. It gets numbers only if it
   passes the same check for being settled as any run, and otherwise its row says NOT SETTLED.
 - A survey exits with 0 only if the plain run settled with one root, and every trial settled and cut off
@@ -172,9 +176,10 @@ that finish: that nothing panics isn't proved.
 
 - **That a network does settle.** Random layouts and failures are compared with a plain shortest-path
   search, ties included. A run that doesn't settle says so.
-- **That such a silence is rare.** Every run that's called settled has passed an estimate of how often
-  it would come (src/conditions.stet), but the estimate isn't proved. It's compared with the breaks
-  counted on a simulated link, and settled networks with no loss are run on to see that they hold.
+- **That a settled tree lasts.** Every run that's called settled has passed an estimate of how often a
+  link in use would time out (src/conditions.stet), but the estimate isn't proved. It's compared with
+  the breaks counted on a simulated link, and settled networks with no loss are run on to see that they
+  hold.
 - That the estimate is given the losses of just the links in use, and that a layout with losses settles
   on the same tree as without them. Random layouts with mixed losses are compared with the same search.
 - That `loss P` on every link goes just as `--loss P` does, and that a layout with no `loss` prints
