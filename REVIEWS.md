@@ -83,3 +83,60 @@ lossiest links would last. Both hold here, but it comes after **217 s**. Two swi
    `link 1 2` and `at 4294967295 crash 1`, a survey is refused at once. Add `link 1 2 loss 60`, and it
    makes the whole plain run first, which NOTES.md allows, and puts at half an hour. I stopped it after
    20 s.
+
+## 2027-01-06, a second review, of commit b6c0c0c
+
+The code is the same as above, so those findings still stand. I found no loop, wrong tree or panic, and
+no false "Settled". I found one false NOT SETTLED, and one more slow case. Times are on four cores.
+
+### What I tried
+
+- The formula for whether a tree lasts. I worked out the exact rate of timeouts separately, and checked
+  that against the breaks in runs of 10 to 100 million ticks. In 20,000 random settings, the formula
+  never put the risk too low. It can put it far too high, which is bug 1.
+- Rule 11, against a build from before links had their own loss. In 12,000 random runs, traces, surveys
+  and garbled layouts, the output and exit code were the same. For those that weren't garbled, `loss P`
+  on every link also matched `--loss P`, and a survey on one core matched one on four.
+- 2,000 layouts of 30 to 300 switches, with long chains, huge costs, mixed losses, and up to 25 events,
+  many a tick or a timeout apart. All settled on the tree that my own shortest-path search gave.
+- Odd and extreme options, a closed input or output, a layout that comes slowly through a pipe, leading
+  zeros and Unicode spaces.
+- Surveys of rings, trees, rings of rings, two hubs and many separate groups, of up to 1,024 switches.
+  Each took under a minute, but for a ring of 1,024, which took 170 s. Then large grids with bad timers.
+
+### Bugs, worst first
+
+**1. With a long delay, a tree that does last is reported as NOT SETTLED.**
+
+    printf 'switch 1 2\nlink 1 2\n' | tmp/main - --delay 70 --repeat 100
+
+It should say Settled and exit with 0, as all three of README.md's conditions hold. The bar is 100,000
+hellos between timeouts, and here it's about 2.7 billion. The program exits with 1, and says "NOT SETTLED
+... since links in use will keep timing out and breaking this tree". Add `at 100000000 mend 1 2`, and its
+own timeline shows that the tree **never breaks** in those 33 million hellos. The verdict is the same.
+
+It doesn't take `--repeat`. With `--delay 70` alone, the tree breaks 30 times in that run, so it beats
+the bar 11 times over, and is still NOT SETTLED. So is `layouts/farm.txt --delay 65`, which breaks twice
+in 10 million hellos. At the default loss and timers, one link is failed from `--delay 66`, though it
+meets the bar up to 84, or up to 132 with `--repeat 100`.
+
+This errs on the safe side, and a comment in the code says that it's meant to. But README.md and NOTES.md
+don't say so, and the report states as a fact something that doesn't happen. The owner may prefer to
+keep the margin and change the words.
+
+**2. Timers that can't work take minutes to be told NOT SETTLED, on a large site of ordinary links.**
+
+    awk 'BEGIN {
+      side = 45
+      for (id = 0; id < side * side; id++) {
+        print "switch", id
+        if (id % side > 0) print "link", id, id - 1
+        if (id >= side) print "link", id, id - side
+      }
+    }' | tmp/main - --hello 100
+
+The user has raised `--hello` and left `--timeout` at 60, so no link can last, and the answer should
+come in seconds. It takes **180 s** and 527,160 ticks, and `--delay 100` in its place takes 138 s. With
+neither, the grid settles in 0.1 s. With `side = 32`, `--hello 100` takes 32 s, and 65 s with `--survey`,
+though no failure is tried. The wait is the one that NOTES.md gives in ticks, but README.md's list of
+slow cases leaves it out. It's like the first review's bug 1, but needs no lossy link.
