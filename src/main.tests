@@ -613,3 +613,52 @@ test "a survey shows the failure that leaves only too lossy a link, and exits wi
       """
   })
 }
+
+test "a trial that doesn't settle still names whom it cuts off, and counts in both totals"
+    with scenarios {
+  input = "switch 1 2 3 4\nlink 1 2\nlink 2 3\nlink 2 4\nlink 1 3 cost 19 loss 60"
+  with_tool(() => {
+    result = run_command("- --survey", input: input)
+    expect result.exit_code == 1 and result.stdout == """
+      Settled at tick 15, as one tree.
+      Each failure is tried alone, at tick 82.
+
+      failure  interrupted  outage  cut off
+      crash 2            ?       ?  NOT SETTLED, cuts off 4
+      cut 1 2            ?       ?  NOT SETTLED
+      cut 2 3            ?       ?  NOT SETTLED
+      cut 2 4            0       0  4
+      crash 1            2      11  -
+      crash 3            0       0  -
+      crash 4            0       0  -
+      cut 1 3            0       0  -
+
+      Failures: 8 tried, 2 cut off a switch, 3 not settled.
+
+      """
+  })
+}
+
+test "of the trials that don't settle, those that cut off the most come first" with scenarios {
+  input = "switch 1 9 10 3\nlink 1 9\nlink 9 10\nlink 9 3\nlink 3 10 loss 100"
+  with_tool(() => {
+    result = run_command("- --survey --loss 0 --repeat 0 --delay 1", input: input)
+    expect result.exit_code == 1 and result.stdout == """
+      Settled at tick 5, as one tree.
+      Each failure is tried alone, at tick 68.
+
+      failure   interrupted  outage  cut off
+      cut 1 9             ?       ?  NOT SETTLED, cuts off 3 9 10
+      crash 9             ?       ?  NOT SETTLED, cuts off 3 10
+      crash 1             ?       ?  NOT SETTLED
+      cut 9 10            ?       ?  NOT SETTLED
+      cut 9 3             ?       ?  NOT SETTLED
+      crash 10            0       0  -
+      crash 3             0       0  -
+      cut 3 10            0       0  -
+
+      Failures: 8 tried, 2 cut off a switch, 5 not settled.
+
+      """
+  })
+}
