@@ -1,5 +1,5 @@
 // Slow and obvious answers, written from the spec, for the tests to compare with.
-import ./layout { Layout }
+import ./layout { Event, Layout }
 
 // Whether these links, each given as the two nodes that it joins, contain a loop.
 pub fn has_loop(node_count: Size, links: [(Size, Size)]) -> Bool {
@@ -73,6 +73,20 @@ pub fn final_tree(layout: Layout) -> Tree {
   }
 
   Tree { places, links: links.sorted() }
+}
+
+// The switches that one more event leaves with a root other than the lowest survivor of their old
+// group, in rising order.
+pub fn cut_off(layout: Layout, event: Event) -> List<Size> {
+  before = final_tree(layout).places
+  after = final_tree(Layout { ..layout, events: layout.events + [event] }).places
+  nodes = List.filled_by(layout.ids.size, node => Size(node))
+  living = nodes.filter(node => after[node] is not none).sorted_by(node => layout.ids[node])
+  living.filter(node => {
+    hub = living.first_where(other => before[other]?.root == before[node]?.root)
+      else panic("it's in its own group")
+    after[node]?.root != layout.ids[hub]
+  })
 }
 
 data Way { link: Size, from: Size, to: Size, cost: Int }

@@ -1,5 +1,8 @@
+import random
 import ./conditions { Conditions }
 import ./failures
+import ./helpers
+import ./model
 import ./simulator { Simulation }
 import ./survey { Harm }
 
@@ -40,4 +43,36 @@ test "a failure's name can be pasted into any layout" (links: [(Bool, Bool, Bool
       layout.parse("{text}at 5 {failure_name(plan, failure)}").events else panic("it's one event")
     expect event.action == failure.action()
   }
+}
+
+test "every row of a survey, settled or not, names just whom it cuts off, and is counted" (
+  seed: u32,
+) {
+  var rng = random.new(seed)
+  var plan = helpers.with_random_losses(helpers.random_layout(edit rng), edit rng)
+  for link in model.final_tree(plan).links { plan.cables[link].loss = 0 }
+  found = survey.run(plan, Conditions { ..clean, loss: each(0, 100), seed })
+    else panic("it didn't settle")
+  lines = survey_summary(plan, found).lines()
+
+  var weak_points = 0, unsettled = 0
+  for at, trial in found.trials {
+    event = layout.Event { tick: found.tick, action: trial.failure.action() }
+    ids = model.cut_off(plan, event).map(node => "{plan.ids[node]}").join(" ")
+    row = lines[4 + at]
+    expect row.starts_with("{failure_name(plan, trial.failure)}  ")
+    if row.contains("?") {
+      expect row.ends_with(
+        if ids == "" { "  NOT SETTLED" } else { "  NOT SETTLED, cuts off {ids}" }
+      )
+      unsettled += 1
+    } else {
+      expect row.ends_with(if ids == "" { "  -" } else { "  {ids}" })
+    }
+
+    if ids != "" { weak_points += 1 }
+  }
+
+  expect lines.last()
+    == "Failures: {found.trials.size} tried, {weak_points} cut off a switch, {unsettled} not settled."
 }

@@ -44,9 +44,7 @@ pub fn run(layout: Layout, conditions: Conditions) -> Survey? {
 
   claim if succeeds and result is some(survey) {
     every trial in survey.trials {
-      if trial.harm is some(harm) {
-        are_just_those_cut_off(survey.plain.network, trial.failure, harm.cut_off)
-      }
+      are_just_those_cut_off(survey.plain.network, trial.failure, trial.harm?.cut_off else [])
     }
   }
 
