@@ -14,13 +14,14 @@ None.
 5. Once settled, each switch's cheapest path to its root carries traffic, and every other link is
    blocked at both ends.
 6. The installer is never told that a network has settled when it hasn't.
-7. A survey never hides a weak point: every failure is tried once, and its row names exactly the
-   switches that it cuts off.
+7. A survey never hides a weak point: every failure is tried once, and its row, settled or not, names
+   exactly the switches that it cuts off.
 8. Every row of a survey can be reproduced by adding its failure to the layout at tick T. No trial
    affects another.
 9. Rules 1 and 6 hold for each trial of a survey, as for any other run.
 10. A link's own loss decides the fate of that link's messages, both ways, and of no other link's.
-11. A layout with no `loss` in it gives exactly the output that it gave before links could have one.
+11. A layout with no `loss` in it gives exactly the output that it gave before links could have one,
+    except in the row, the place and the count of a trial that doesn't settle.
 
 ## Other rules
 
@@ -67,4 +68,3 @@ None.
   settle exits with 1.
 - In a survey, the hub of a group is its lowest survivor even if that one is left all alone, so the
   switches that are cut off can be the larger part.
-- Trials that didn't settle all tie, so they're listed with crashes first, in the layout's order.

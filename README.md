@@ -74,9 +74,10 @@ A living switch's *hub* is the lowest switch still living in the group that it w
   of links carrying traffic to their hubs. A re-election can do that too.
 - **outage** is the most such ticks, in all, that any one interrupted switch had.
 
-A trial that doesn't settle shows `?` for both numbers and `NOT SETTLED` in the last column. The worst
-come first: those, then the most switches cut off, then the longest outage. Ties go to crashes before
-cuts, and then to the layout's order.
+A trial that doesn't settle shows `?` for both numbers, and `NOT SETTLED` in the last column. If it cuts
+off switches too, that reads as in `NOT SETTLED, cuts off 5 6`, and it counts in both totals. The worst
+come first: those that didn't settle, then the most switches cut off, then the longest outage. Ties go
+to crashes before cuts, and then to the layout's order.
 
 To look into a row, paste it into the layout after `at T`, as in `at 70 cut 1 2`. Run that with the same
 options and seed, and `--trace` in place of `--survey`. It goes exactly as the trial did.
@@ -164,9 +165,8 @@ are only tested.
   aren't lost do arrive is only tested.
 - **A survey tries every single failure** (`run` in src/survey.stet). Each switch that's up and each
   link that works at the end of the plain run gets exactly one trial, and there are no others.
-- **A trial that settles lists exactly the switches that are cut off** (`are_just_those_cut_off` in
-  src/failures.stet). One that doesn't settle lists none, so a NOT SETTLED row may hide a failure that
-  cuts off a switch, and the total of such failures leaves it out.
+- **Every trial, settled or not, lists exactly the switches that are cut off** (`are_just_those_cut_off`
+  in src/failures.stet). Printing their identifiers, and the totals, are only tested.
 - A trial has no forwarding loop, since `never_loops` covers every network. It gets numbers only if it
   passes the same check for being settled as any run, and otherwise its row says NOT SETTLED.
 - A survey exits with 0 only if the plain run settled with one root, and every trial settled and cut off

@@ -92,10 +92,10 @@ fn survey_and_print(plan: layout.Layout, options: Options) -> u8 {
 }
 
 fn survey_exit_code(found: Survey) -> u8 {
-  claim (result == 1) == any trial in found.trials { trial.harm is none }
+  claim (result == 1) == any trial in found.trials { trial.recovery is none }
   claim (result == 0)
     == (tree.root_count(found.plain.network) == 1
-      and every trial in found.trials { trial.harm is some(harm) and harm.cut_off.size == 0 })
+      and every trial in found.trials { trial.recovery is not none and trial.cut_off.size == 0 })
   claim result is 0 | 1 | 4
 
   if found.unsettled_count() > 0 { return exit_not_settled }

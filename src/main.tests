@@ -337,7 +337,7 @@ test "a trial that doesn't settle makes the exit code 1, whatever the others cut
   conditions = Conditions { loss: 0, repeat: 0, delay: 1, hello: 2, timeout: 10, seed: 1 }
   plan = layout.parse(each("switch 1 2\nlink 1 2\nlink 1 2", "switch 1 2\nlink 1 2", "switch 1 2"))
   var found = survey.run(plan, conditions) else panic("it didn't settle")
-  found.trials[found.trials.size - 1].harm = none
+  found.trials[found.trials.size - 1].recovery = none
   expect survey_exit_code(found) == 1
 }
 

@@ -116,12 +116,21 @@ pub fn survey_summary(layout: Layout, survey: Survey) -> Text {
 }
 
 fn trial_row(layout: Layout, trial: Trial) -> List<Text> {
-  claim if trial.harm is none { result.size == 4 and result[3] == "NOT SETTLED" }
+  claim if trial.recovery is none {
+    result.size == 4
+      and result[3].starts_with("NOT SETTLED")
+      and (result[3] == "NOT SETTLED") == trial.cut_off.is_empty()
+  }
 
   name = failure_name(layout, trial.failure)
-  harm = trial.harm else return [name, "?", "?", "NOT SETTLED"]
-  ids = harm.cut_off.map(node => "{layout.ids[node]}")
-  [name, "{harm.interrupted}", "{harm.outage}", if ids.is_empty() { "-" } else { ids.join(" ") }]
+  ids = trial.cut_off.map(node => "{layout.ids[node]}").join(" ")
+  recovery = trial.recovery else {
+    remark = if trial.cut_off.is_empty() { "NOT SETTLED" } else { "NOT SETTLED, cuts off {ids}" }
+    return [name, "?", "?", remark]
+  }
+
+  cut_off = if trial.cut_off.is_empty() { "-" } else { ids }
+  [name, "{recovery.interrupted}", "{recovery.outage}", cut_off]
 }
 
 // As a layout would have it after `at TICK`. There, even the first of several cables needs a

@@ -4,16 +4,17 @@ import ./failures
 import ./helpers
 import ./model
 import ./simulator { Simulation }
-import ./survey { Harm }
+import ./survey { Recovery }
 
 const clean = Conditions { loss: 0, repeat: 0, delay: 1, hello: 2, timeout: 10, seed: 1 }
 
-test "a survey shows each kind of row, and counts a trial that didn't settle only as that" {
+test "a survey shows each kind of row, and counts those that cut off a switch or didn't settle" {
   plan = layout.parse("switch 10 9 30\nlink 10 9\nlink 30 9\nlink 9 30")
   trials = [
-    Trial { failure: :cut(1), harm: none },
-    Trial { failure: :crash(1), harm: Harm { cut_off: [0, 2], interrupted: 0, outage: 0 } },
-    Trial { failure: :cut(0), harm: Harm { cut_off: [], interrupted: 2, outage: 1234567 } },
+    Trial { failure: :cut(2), cut_off: [2], recovery: none },
+    Trial { failure: :cut(1), cut_off: [], recovery: none },
+    Trial { failure: :crash(1), cut_off: [0, 2], recovery: Recovery { interrupted: 0, outage: 0 } },
+    Trial { failure: :cut(0), cut_off: [], recovery: Recovery { interrupted: 2, outage: 1234567 } },
   ]
   plain = simulator.run(plan, clean, (_, _) => {})
   expect survey_summary(plan, Survey { plain, tick: 16, trials }) == """
@@ -21,11 +22,12 @@ test "a survey shows each kind of row, and counts a trial that didn't settle onl
     Each failure is tried alone, at tick 16.
 
     failure           interrupted   outage  cut off
+    cut 9 30 cable 2            ?        ?  NOT SETTLED, cuts off 30
     cut 30 9 cable 1            ?        ?  NOT SETTLED
     crash 9                     0        0  10 30
     cut 10 9                    2  1234567  -
 
-    Failures: 3 tried, 1 cut off a switch, 1 not settled.
+    Failures: 4 tried, 2 cut off a switch, 2 not settled.
 
     """
 }

@@ -7,23 +7,26 @@ import ./rest
 import ./simulator { Outcome, Simulation }
 import ./switch { Ticks }
 
-pub data Harm {
-  cut_off: List<Size>,  // The nodes that can't be joined to their hubs, by rising identifier.
-  interrupted: Size,    // How many others were parted from their hubs for a time.
-  outage: Size,         // The most ticks, in all, that any one of those was parted for.
+// How the switches that a failure doesn't cut off got over it.
+pub data Recovery {
+  interrupted: Size,  // How many of them were parted from their hubs for a time.
+  outage: Size,       // The most ticks, in all, that any one was parted for.
 }
 
-// There's no harm to tell of a trial that didn't settle.
-pub data Trial { failure: Failure, harm: Harm? }
+pub data Trial {
+  failure: Failure,
+  cut_off: List<Size>,  // The nodes that can't be joined to their hubs, by rising identifier.
+  recovery: Recovery?,  // This is none if the trial didn't settle.
+}
 
 // The plain run, the tick after it at which each failure was tried, and the trials, worst first.
 pub data Survey { plain: Outcome, tick: Ticks, trials: List<Trial> }
 
-pub fn Survey.unsettled_count(self) -> Size { @trials.count(trial => trial.harm is none) }
+pub fn Survey.unsettled_count(self) -> Size { @trials.count(trial => trial.recovery is none) }
 
 // How many of the failures cut off a switch.
 pub fn Survey.weak_point_count(self) -> Size {
-  @trials.count(trial => trial.harm is some(harm) and not harm.cut_off.is_empty())
+  @trials.count(trial => not trial.cut_off.is_empty())
 }
 
 // Returns none if the plain run doesn't settle, and fails if it leaves no tick to try failures at.
@@ -44,7 +47,7 @@ pub fn run(layout: Layout, conditions: Conditions) -> Survey? {
 
   claim if succeeds and result is some(survey) {
     every trial in survey.trials {
-      are_just_those_cut_off(survey.plain.network, trial.failure, trial.harm?.cut_off else [])
+      are_just_those_cut_off(survey.plain.network, trial.failure, trial.cut_off)
     }
   }
 
@@ -84,11 +87,8 @@ fn too_late() -> Error {
 // Goes on from a copy of the plain run, which saves simulating all of that again for each failure.
 fn try_alone(plain: Simulation, tick: Ticks, failure: Failure) -> Trial {
   claim result.failure == failure
-  claim if result.harm is some(harm) {
-    are_just_those_cut_off(plain.network, failure, harm.cut_off)
-  }
-
-  claim if result.harm is not none {
+  claim are_just_those_cut_off(plain.network, failure, result.cut_off)
+  claim if result.recovery is not none {
     any Simulation.play(_, _, _, _, _) returned verdict { verdict is :settled(_) }
   }
 
@@ -103,21 +103,21 @@ fn try_alone(plain: Simulation, tick: Ticks, failure: Failure) -> Trial {
     },
   )
 
-  if verdict is not :settled(_) { return Trial { failure, harm: none } }
-
   cut_off = failures.cut_off(plain.network, failure)
+  if verdict is not :settled(_) { return Trial { failure, cut_off, recovery: none } }
+
   for node in cut_off { ticks_parted[node] = 0 }
   interrupted = ticks_parted.count(ticks => ticks > 0)
-  Trial { failure, harm: Harm { cut_off, interrupted, outage: ticks_parted.max() else 0 } }
+  Trial { failure, cut_off, recovery: Recovery { interrupted, outage: ticks_parted.max() else 0 } }
 }
 
 // Trials that tie stay in the order that they're in.
 fn worst_first(trials: [Trial]) -> List<Trial> {
   claim is_permutation(result, trials)
 
-  trials.sorted_by(trial => match trial.harm {
-    none => (0, 0, 0)
-    some(harm) => (1, -harm.cut_off.size, -harm.outage)
+  trials.sorted_by(trial => match trial.recovery {
+    none => (0, -trial.cut_off.size, 0)
+    some(recovery) => (1, -trial.cut_off.size, -recovery.outage)
   })
 }
 

@@ -6,8 +6,8 @@ import ./model
 const clean = Conditions { loss: 0, repeat: 0, delay: 1, hello: 2, timeout: 10, seed: 1 }
 const stormy = Conditions { loss: 30, repeat: 30, delay: 6, hello: 1, timeout: 25, seed: 1 }
 
-// What a survey should say of an event, worked out from the trace of a whole run that has it.
-fn harm_by_rerun(plan: Layout, conditions: Conditions, event: Event) -> Harm? {
+// The numbers that a survey should give an event, from the trace of a whole run that has it.
+fn recovery_by_rerun(plan: Layout, conditions: Conditions, event: Event) -> Recovery? {
   with_event = Layout { ..plan, events: plan.events + [event] }
   var changes = Deque<(Size, simulator.Change)>()
   outcome =
@@ -17,7 +17,7 @@ fn harm_by_rerun(plan: Layout, conditions: Conditions, event: Event) -> Harm? {
   // The model gives the switches of a group the same root, and a dead switch no place.
   before = model.final_tree(plan).places
   after = model.final_tree(with_event).places
-  var cut_off = List<Size>(), hubs = Map<Size, Size>()
+  var hubs = Map<Size, Size>()
   nodes = List.filled_by(plan.ids.size, node => Size(node))
   living = nodes.filter(node => after[node] is not none)
   for node in living {
@@ -25,7 +25,7 @@ fn harm_by_rerun(plan: Layout, conditions: Conditions, event: Event) -> Harm? {
         .filter(other => before[other]?.root == before[node]?.root)
         .min_by(other => plan.ids[other])
       else panic("it's in its own group")
-    if after[node]?.root == after[hub]?.root { hubs[node] = hub } else { cut_off.push(node) }
+    if after[node]?.root == after[hub]?.root { hubs[node] = hub }
   }
 
   var open = List<Size>(), outages = Map<Size, Int>()
@@ -44,11 +44,7 @@ fn harm_by_rerun(plan: Layout, conditions: Conditions, event: Event) -> Harm? {
     }
   }
 
-  Harm {
-    cut_off: cut_off.sorted_by(node => plan.ids[node]),
-    interrupted: outages.size,
-    outage: outages.values().max() else 0,
-  }
+  Recovery { interrupted: outages.size, outage: outages.values().max() else 0 }
 }
 
 // The crash of each switch that the layout leaves up, and the cut of each link left working.
@@ -99,7 +95,9 @@ fn expect_trials_match_reruns(plan: Layout, conditions: Conditions) {
   for action in actions {
     [trial] = survey.trials.filter(trial => trial.failure.action() == action)
       else panic("it wasn't tried once")
-    expect trial.harm == harm_by_rerun(plan, conditions, Event { tick: survey.tick, action })
+    event = Event { tick: survey.tick, action }
+    expect trial.cut_off == model.cut_off(plan, event)
+    expect trial.recovery == recovery_by_rerun(plan, conditions, event)
   }
 }
 
@@ -108,10 +106,11 @@ test "there's no survey of a run that gives up, or whose tree wouldn't last" {
   expect run(layout.parse("switch 1 2\nlink 1 2"), conditions) is none
 }
 
-test "a trial that gives up, or whose tree wouldn't last, tells of no harm" {
+test "a trial that gives up, or whose tree wouldn't last, tells only whom it cuts off" {
   plan = layout.parse("switch 1 2 3\nlink 1 2\nlink 2 3")
   start = Simulation(plan, Conditions { ..clean, loss: each(100, 20) })
-  expect try_alone(start, 1, :crash(2)) == Trial { failure: :crash(2), harm: none }
+  expect try_alone(start, 1, :crash(2)) == Trial { failure: :crash(2), cut_off: [], recovery: none }
+  expect try_alone(start, 1, :cut(1)) == Trial { failure: :cut(1), cut_off: [2], recovery: none }
 }
 
 expect tick_after(4_294_967_294) == 4_294_967_295
@@ -138,16 +137,22 @@ test "that refusal goes by the links' own losses" {
 }
 
 test "the worst come first: not settled, then most cut off, then the longest outage" {
-  harms: List<Harm?> = [
-    Harm { cut_off: [], interrupted: 1, outage: 7 },
-    Harm { cut_off: [], interrupted: 5, outage: 7 },
-    Harm { cut_off: [], interrupted: 1, outage: 90 },
-    none,
-    Harm { cut_off: [1], interrupted: 0, outage: 0 },
-    Harm { cut_off: [1], interrupted: 1, outage: 3 },
-    Harm { cut_off: [1, 2], interrupted: 0, outage: 0 },
-    none,
+  results: List<(List<Size>, Recovery?)> = [
+    ([], Recovery { interrupted: 1, outage: 7 }),
+    ([], Recovery { interrupted: 5, outage: 7 }),
+    ([], Recovery { interrupted: 1, outage: 90 }),
+    ([], none),
+    ([1], Recovery { interrupted: 0, outage: 0 }),
+    ([1], Recovery { interrupted: 1, outage: 3 }),
+    ([1, 2], Recovery { interrupted: 0, outage: 0 }),
+    ([], none),
+    ([2], none),
+    ([1, 2], none),
+    ([1], none),
   ]
-  trials = List.filled_by(harms.size, at => Trial { failure: :cut(at), harm: harms[at] })
-  expect worst_first(trials) == [3, 7, 6, 5, 4, 2, 0, 1].map(at => trials[at])
+  trials = List.filled_by(results.size, at => {
+    Trial { failure: :cut(at), cut_off: results[at].0, recovery: results[at].1 }
+  })
+
+  expect worst_first(trials) == [9, 8, 10, 3, 7, 6, 5, 4, 2, 0, 1].map(at => trials[at])
 }
