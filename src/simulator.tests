@@ -361,3 +361,13 @@ test "a run isn't given up for lossy links that are only in use while stale word
 
   expect_right_tree(plan, Conditions { ..clean, hello: 1, timeout: 20, seed: each(1..4) })
 }
+
+test "a run whose needed tree wouldn't last is given up with no wait for each switch" {
+  (text, conditions) = each(
+    ("switch 1 2 3\nlink 1 2\nlink 2 3 loss 100", clean),
+    ("switch 1 2 3\nlink 1 2\nlink 2 3", Conditions { ..clean, loss: 100 }),
+    ("switch 1 2 3\nlink 1 2\nlink 2 3", Conditions { ..clean, hello: 100 }),
+  )
+  outcome = run_quietly(layout.parse(text), conditions)
+  expect outcome.verdict is :gave_up and outcome.ticks == 10 * (1 + 10 + 1)
+}
