@@ -371,3 +371,36 @@ test "a run whose needed tree wouldn't last is given up with no wait for each sw
   outcome = run_quietly(layout.parse(text), conditions)
   expect outcome.verdict is :gave_up and outcome.ticks == 10 * (1 + 10 + 1)
 }
+
+test "if the model's tree wouldn't last, a run ends at its deadline or sooner at rest" (seed: u32) {
+  var rng = random.new(seed)
+  plan = with_random_losses(random_layout(edit rng), edit rng)
+  conditions = Conditions {
+    loss: each(0, rng.between(0, 100)),
+    repeat: 20,
+    delay: rng.between(1, 6),
+    hello: rng.between(1, 12),
+    timeout: rng.between(1, 20),
+    seed,
+  }
+
+  losses = model.final_tree(plan).links.map(link => plan.cables[link].loss else conditions.loss)
+  outcome = run_quietly(plan, conditions)
+  expect (outcome.verdict is :settled(_)) == conditions.can_sustain(losses)
+  if outcome.verdict is :settled(_) { return }
+
+  // A tree that's complete at the deadline has until it breaks, or has stood for one settling time.
+  settling = conditions.delay + conditions.timeout + 1
+  last_event_at = plan.events.last()?.tick else 0
+  deadline = last_event_at + 10 * settling
+  var since = last_event_at, end: Int? = none
+  replay(plan, conditions, deadline + settling, (tick, network) => {
+    is_complete = tree.is_complete(network)
+    if not is_complete { since = max(since, tick + 1) }
+    if end is none and (not is_complete or tick >= since + settling) {
+      if tick >= deadline or (is_complete and rest.is_at_rest(network)) { end = tick }
+    }
+  })
+
+  expect outcome.ticks == end
+}
