@@ -21,7 +21,9 @@ None.
 9. Rules 1 and 6 hold for each trial of a survey, as for any other run.
 10. A link's own loss decides the fate of that link's messages, both ways, and of no other link's.
 11. A layout with no `loss` in it gives exactly the output that it gave before links could have one,
-    except in the row, the place and the count of a trial that doesn't settle.
+    except in the row, the place and the count of a trial that doesn't settle, and in when a run
+    whose needed tree wouldn't last is given up.
+12. Giving up early never changes a verdict: it's only done if the needed tree wouldn't last.
 
 ## Other rules
 
@@ -53,9 +55,8 @@ None.
   at four timeouts for each crash, it would run past the last tick that's allowed.
 - A run ends once the tree has stayed complete for `delay + timeout + 1` ticks after the last event,
   and every message that's held or in flight is up to date. It gives up if that isn't in sight after
-  10 times as long, plus `4 * (timeout + delay)` ticks for each switch. If as many links as are in use
-  wouldn't last anyway, even the layout's least lossy ones, it gives up at `4 * (hello + delay)` for
-  each switch, where that's sooner.
+  10 times as long, plus `4 * (timeout + delay)` ticks for each switch if the needed tree would last.
+  A tree that's complete just then is still given its time.
 - A tree that's right but wouldn't last is shown, and reported as not settled, with exit code 1.
 - "Settled at tick N" tells since when the tree that's shown has been complete. An event that changes
   the tree without breaking it, such as the crash of a leaf, makes a new complete tree. One that

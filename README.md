@@ -111,8 +111,7 @@ seconds of simulation. One of 4,900 takes half a minute.
 
 Every tick is simulated, even a quiet one, so five switches take about 5 seconds to reach an event at
 tick 10,000,000. A `--delay` of thousands of hellos is slow too, since each tick looks at every message
-in flight. If a link that's needed loses everything and the rest are good, the run waits in full before
-it gives up, which takes over a minute on a grid of 1,024. So does each such trial of a survey.
+in flight.
 
 ## What "Settled" means
 
@@ -123,6 +122,10 @@ Three things have to hold. If one doesn't, the run says NOT SETTLED.
 3. The tree will *last*: given the timers, the delay and the loss of each link in use, a timeout on one
    of them is on average at least 100,000 hellos away. With no loss, `hello + delay - 1 <= timeout` is
    enough.
+
+The *needed tree* is the one that the switches should end on after the last event, in every group. If
+it wouldn't last, the run is given up `10 * (delay + timeout + 1)` ticks after the last event, however
+large the site is. Any other run also gets time for each switch. The same goes for a survey's trials.
 
 ## What's proved
 
@@ -156,8 +159,8 @@ are only tested.
   - It stays that way, with the same routes and the same ports forwarding, until there's an event or
     either end of a link in use hears nothing new for a whole timeout (`stays_at_rest`).
 - After its last event, a run gets at least `2 * (delay + timeout)` ticks for each switch before it's
-  given up, unless it's judged hopeless. That's meant for a run in which even the least lossy links
-  wouldn't last, but the judgment is only tested.
+  given up, unless it's judged hopeless. That's meant for a run whose needed tree wouldn't last, but
+  the judgment is only tested.
 - **A link's own loss decides whether its messages are lost** (`Simulation.send` in src/simulator.stet).
   A run starts each link with its own loss, or else `--loss`, and nothing that happens changes that.
   In either direction, a message is lost at random exactly when a random number from 0 to 99 is below

@@ -326,8 +326,8 @@ test "if the plain run doesn't settle, a survey prints just what that would" wit
       link  cost  state
       1-2      1  blocked
 
-      Messages: 484 sent, 484 lost at random, 0 repeated.
-      NOT SETTLED after 724 ticks, so the tables show only the last moment. Try a longer --timeout or a shorter --hello.
+      Messages: 440 sent, 440 lost at random, 0 repeated.
+      NOT SETTLED after 660 ticks, so the tables show only the last moment. Try a longer --timeout or a shorter --hello.
 
       """
   })

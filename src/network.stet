@@ -170,18 +170,6 @@ pub fn Network.carries_traffic(self, link: Size) -> Bool {
     and @links[link].ends.all(end => @nodes[end.node].switch.is_forwarding(end.port))
 }
 
-// How many links carry traffic.
-pub fn Network.tree_size(self) -> Size {
-  claim result == range_list(0, @links.size).count(link => @carries_traffic(link))
-
-  var size = 0
-  for link in 0..@links.size {
-    if @carries_traffic(link) { size += 1 }
-  }
-
-  size
-}
-
 // The same switches are up, and joined by the same links, of which the same are cut.
 pub spec fn has_same_wiring(before: Network, after: Network) -> Bool {
   after.links.size == before.links.size

@@ -4,9 +4,10 @@ import random
 import ./aging { Lost, is_cut_off, is_gone, tells_of }
 import ./conditions { Conditions, Percent }
 import ./layout { Action, Event, Layout }
+import ./needed
 import ./network { End, Network, Node, Side, has_same_wiring }
 import ./rest
-import ./switch { Id, Settings, Ticks, is_founded }
+import ./switch { Id, Settings, is_founded }
 import ./tree
 
 part proofs/expiry
@@ -62,8 +63,8 @@ pub fn run<E>(
     will_last(result.network, link_losses(layout, conditions), conditions)
   }
 
-  // While its links could last, a network gets the time in which word of a lost root is sure to be
-  // gone (see `wait`), and as long again for true word to spread.
+  // If its needed tree would last, a network gets the time in which word of a lost root is sure to
+  // be gone (see `wait`), and as long again for true word to spread.
   claim if succeeds and result.verdict is :gave_up {
     waited = result.ticks - (layout.events.last()?.tick else 0)
     waited >= 2 * layout.ids.size * (conditions.delay + conditions.timeout)
@@ -94,7 +95,7 @@ pub fn Simulation.play<E>(
   }
 
   var pending = Deque.of(events), tracer = Tracer(@network)
-  var hopeful_size = -1  // The most links in use that have been found not to be hopeless.
+  var is_hopeful = false  // The needed tree has been judged, and would last.
   last_event_at = events.last()?.tick else 0
   loop {
     now = @now + 1
@@ -125,14 +126,13 @@ pub fn Simulation.play<E>(
       }
     }
 
-    // Word can wait at a port for up to a timeout. A network that can't settle anyway is only given
-    // the time that it would take with no loss.
     waited = now - last_event_at
-    if waited >= patience(@network, @conditions, @conditions.timeout) { return :gave_up }
-    if waited >= patience(@network, @conditions, @conditions.hello)
-        and @network.tree_size() > hopeful_size {
+    if waited >= patience(@network, @conditions) { return :gave_up }
+
+    // This is judged late and only once, since it's costly, and most runs have ended by now.
+    if waited >= least_patience(@conditions) and not is_hopeful {
       if is_hopeless(@network, @losses, @conditions) { return :gave_up }
-      hopeful_size = @network.tree_size()
+      is_hopeful = true
     }
   }
 }
@@ -147,22 +147,23 @@ fn will_last(network: Network, losses: [Percent], conditions: Conditions) -> Boo
   conditions.can_sustain(in_use)
 }
 
-// A complete tree has at least as many links as are in use now, and even the best that many
-// wouldn't last. Those in use can't be judged themselves, since a lossy one may yet be blocked. If
-// none is in use, one is taken to be needed, since a network that needs none soon settles.
+// The needed tree wouldn't last, so there's no use in waiting for it. The links in use now can't be
+// judged in its place, since a lossy one may yet be blocked.
 fn is_hopeless(network: Network, losses: [Percent], conditions: Conditions) -> Bool {
-  not conditions.can_sustain(losses.sorted().first_items(max(network.tree_size(), 1)))
+  not conditions.can_sustain(needed.links(network).map(link => losses[link]))
 }
 
 // How long a complete tree has to last before the run may end. By then, whatever was in flight when
 // it formed has arrived, and has timed out unless it was renewed.
 pub fn settling_time(conditions: Conditions) -> Int { conditions.delay + conditions.timeout + 1 }
 
-// How long to wait after the last event, if a port can go `gap` ticks without news. Stale word
-// takes up to one exchange per switch to age out, and true word as many again to spread. This
-// allows twice that, and several timeouts.
-fn patience(network: Network, conditions: Conditions, gap: Ticks) -> Int {
-  4 * network.nodes.size * (gap + conditions.delay) + 10 * settling_time(conditions)
+// How long even a hopeless run waits after the last event, which is several timeouts.
+fn least_patience(conditions: Conditions) -> Int { 10 * settling_time(conditions) }
+
+// How long any other run waits. Stale word takes up to one exchange per switch to age out, and true
+// word as many again to spread. It can wait at each port for up to a timeout. This adds twice that.
+fn patience(network: Network, conditions: Conditions) -> Int {
+  least_patience(conditions) + 4 * network.nodes.size * (conditions.timeout + conditions.delay)
 }
 
 pub fn Simulation.new(layout: Layout, conditions: Conditions) -> Simulation {

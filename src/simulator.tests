@@ -366,10 +366,19 @@ test "a run whose needed tree wouldn't last is given up with no wait for each sw
   (text, conditions) = each(
     ("switch 1 2 3\nlink 1 2\nlink 2 3 loss 100", clean),
     ("switch 1 2 3\nlink 1 2\nlink 2 3", Conditions { ..clean, loss: 100 }),
-    ("switch 1 2 3\nlink 1 2\nlink 2 3", Conditions { ..clean, hello: 100 }),
+    ("switch 1 2 3\nlink 1 2\nlink 2 3", Conditions { ..clean, hello: 200 }),
   )
   outcome = run_quietly(layout.parse(text), conditions)
   expect outcome.verdict is :gave_up and outcome.ticks == 10 * (1 + 10 + 1)
+}
+
+test "a tree that's complete just then is given its time" {
+  plan = layout.parse("switch 1 2 3\nlink 1 2\nlink 2 3")
+  var changes = List<(Size, Change)>()
+  outcome =
+    run(plan, Conditions { ..clean, hello: 100 }, (tick, change) => changes.push((tick, change)))
+  expect changes.last_items(2) == [(117, :tree_complete), (125, :tree_broken)]
+  expect outcome.verdict is :gave_up and outcome.ticks == 125
 }
 
 test "if the model's tree wouldn't last, a run ends at its deadline or sooner at rest" (seed: u32) {
