@@ -327,7 +327,7 @@ test "if the plain run doesn't settle, a survey prints just what that would" wit
       1-2      1  blocked
 
       Messages: 440 sent, 440 lost at random, 0 repeated.
-      NOT SETTLED after 660 ticks, so the tables show only the last moment. Try a longer --timeout or a shorter --hello.
+      NOT SETTLED after 660 ticks, so the tables show only the last moment. Link 1-2 loses every message, so no timer can help.
 
       """
   })
@@ -658,6 +658,63 @@ test "of the trials that don't settle, those that cut off the most come first" w
       cut 3 10            0       0  -
 
       Failures: 8 tried, 2 cut off a switch, 5 not settled.
+
+      """
+  })
+}
+
+test "a needed link that loses everything is named, in place of advice about timers"
+    with scenarios {
+  input = "switch 1 2 3\nlink 1 2\nlink 2 3 loss 100"
+  with_tool(() => {
+    result = run_command("- --loss 0 --repeat 0 --delay 1", input: input)
+    expect result.exit_code == 1 and result.stdout == """
+
+      switch  root  cost  via
+      1       1        0  -
+      2       1        1  1
+      3       3        0  -
+
+      link  cost  state
+      1-2      1  forwarding
+      2-3      1  blocked
+
+      Messages: 830 sent, 415 lost at random, 0 repeated.
+      NOT SETTLED after 620 ticks, so the tables show only the last moment. Link 2-3 loses every message, so no timer can help.
+
+      """
+  })
+}
+
+test "that's a link that's needed after the last event, by its name in the table" with scenarios {
+  input = """
+    switch 1 2 3
+    link 1 3 cost 19 loss 100
+    link 1 3
+    link 1 2
+    link 2 1 cost 4 loss 100
+    at 100 cut 1 2 cable 1
+    """
+  with_tool(() => {
+    result = run_command("- --loss 0 --repeat 0 --delay 1", input: input)
+    expect result.exit_code == 1 and result.stdout == """
+      tick 4: the tree is complete
+      tick 100: link 1-2 is cut
+      tick 100: the tree is broken
+
+      switch  root  cost  via
+      1       1        0  -
+      2       2        0  -
+      3       1        1  1
+
+      link         cost  state
+      1-3            19  blocked
+      1-3 cable 2     1  forwarding
+      1-2             1  cut
+      2-1 cable 2     4  blocked
+
+      Messages: 1926 sent, 962 lost at random, 0 repeated.
+      NOT SETTLED after 720 ticks, so the tables show only the last moment. Link 2-1 cable 2 loses every message, so no timer can help.
 
       """
   })
