@@ -78,3 +78,23 @@ test "every row of a survey, settled or not, names just whom it cuts off, and is
   expect lines.last()
     == "Failures: {found.trials.size} tried, {weak_points} cut off a switch, {unsettled} not settled."
 }
+
+test "timers are advised just if no needed link loses everything, or else the first is named" (
+  seed: u32,
+) {
+  var rng = random.new(seed)
+  var plan = helpers.with_random_losses(helpers.random_layout(edit rng), edit rng)
+  for link, edit cable in plan.cables { cable.parallel_number = link + 1 }  // No two share a name.
+  conditions = Conditions { ..clean, loss: each(0, 99, 100), hello: each(2, 30), seed }
+  outcome = simulator.run(plan, conditions, (_, _) => {})
+  if outcome.verdict is :settled(_) { return }
+
+  dead = model.final_tree(plan).links
+    .filter(link => (plan.cables[link].loss else conditions.loss) == 100)
+  advice = match dead.min() {
+    some(link) => "Link {link_name(plan, link)} loses every message, so no timer can help.\n"
+    none => "Try a longer --timeout or a shorter --hello.\n"
+  }
+
+  expect summary(plan, outcome).cut_text("NOT SETTLED").1?.cut_text(". ").1 == advice
+}
