@@ -21,8 +21,8 @@ None.
 9. Rules 1 and 6 hold for each trial of a survey, as for any other run.
 10. A link's own loss decides the fate of that link's messages, both ways, and of no other link's.
 11. A layout with no `loss` in it gives exactly the output that it gave before links could have one,
-    except in the row, the place and the count of a trial that doesn't settle, and in when a run
-    whose needed tree wouldn't last is given up.
+    except in the row, the place and the count of a trial that doesn't settle, in when a run whose
+    needed tree wouldn't last is given up, and in the words after NOT SETTLED.
 12. Giving up early never changes a verdict: it's only done if the needed tree wouldn't last.
 
 ## Other rules

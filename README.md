@@ -127,6 +127,9 @@ The *needed tree* is the one that the switches should end on after the last even
 it wouldn't last, the run is given up `10 * (delay + timeout + 1)` ticks after the last event, however
 large the site is. Any other run also gets time for each switch. The same goes for a survey's trials.
 
+A run that doesn't settle suggests other timers, unless the needed tree has a link that loses
+everything. Then it names the first in the layout: "Link 2-3 loses every message, so no timer can help."
+
 ## What's proved
 
 The proofs assume that a switch changes all its ports at once, that a blocked port passes no traffic in

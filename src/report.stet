@@ -42,7 +42,7 @@ pub fn summary(layout: Layout, outcome: Outcome) -> Text {
     switch_table(outcome.network),
     link_table(layout, outcome.network),
     "Messages: {counts.sent} sent, {counts.lost} lost at random, {counts.repeated} repeated.\n"
-      + verdict(outcome),
+      + verdict(layout, outcome),
   ]
 
   "\n" + sections.join("\n")
@@ -81,7 +81,7 @@ fn link_state(network: Network, link: Size) -> Str {
   if network.links[link].is_cut { "cut" } else { "switch down" }
 }
 
-fn verdict(outcome: Outcome) -> Text {
+fn verdict(layout: Layout, outcome: Outcome) -> Text {
   claim result.starts_with("NOT SETTLED") == (outcome.verdict is not :settled(_))
 
   :settled(tick) = outcome.verdict else {
@@ -91,8 +91,7 @@ fn verdict(outcome: Outcome) -> Text {
       "so the tables show only the last moment"
     }
 
-    return "NOT SETTLED after {outcome.ticks} ticks, {why}. "
-      + "Try a longer --timeout or a shorter --hello.\n"
+    return "NOT SETTLED after {outcome.ticks} ticks, {why}. {advice(layout, outcome)}\n"
   }
 
   roots = tree.root_count(outcome.network)
@@ -101,12 +100,18 @@ fn verdict(outcome: Outcome) -> Text {
   "Settled at tick {tick}, as {shape}.\n"
 }
 
+// What to do about a run that didn't settle.
+fn advice(layout: Layout, outcome: Outcome) -> Text {
+  link = outcome.dead_link() else return "Try a longer --timeout or a shorter --hello."
+  "Link {link_name(layout, link)} loses every message, so no timer can help."
+}
+
 // The plain run's verdict, a row for each trial, and the totals.
 pub fn survey_summary(layout: Layout, survey: Survey) -> Text {
   var rows: List<List<Text>> = [["failure", "interrupted", "outage", "cut off"]]
   for trial in survey.trials { rows.push(trial_row(layout, trial)) }
   sections = [
-    verdict(survey.plain) + "Each failure is tried alone, at tick {survey.tick}.\n",
+    verdict(layout, survey.plain) + "Each failure is tried alone, at tick {survey.tick}.\n",
     unicode.format_table(rows, [:left, :right, :right]),
     "Failures: {survey.trials.size} tried, {survey.weak_point_count()} cut off a switch, "
       + "{survey.unsettled_count()} not settled.\n",

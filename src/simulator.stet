@@ -28,7 +28,18 @@ pub type Verdict =
   | fragile               // It came to rest, but a link in use is too likely to time out.
   | gave_up
 
-pub data Outcome { network: Network, ticks: Size, verdict: Verdict, counts: Counts }
+pub data Outcome {
+  network: Network,
+  losses: List<Percent>,  // One for each link.
+  ticks: Size,
+  verdict: Verdict,
+  counts: Counts,
+}
+
+// The first link of the needed tree that loses every message.
+pub fn Outcome.dead_link(self) -> Size? {
+  needed.links(@network).first_where(link => @losses[link] == 100)
+}
 
 // All that a run's future depends on, dice included, so a copy goes on just as the original would.
 pub type Simulation {
@@ -194,7 +205,7 @@ pub fn link_losses(layout: Layout, conditions: Conditions) -> List<Percent> {
 }
 
 pub fn Simulation.outcome(take self, verdict: Verdict) -> Outcome {
-  Outcome { network: @network, ticks: @now, verdict, counts: @counts }
+  Outcome { network: @network, losses: @losses, ticks: @now, verdict, counts: @counts }
 }
 
 fn Simulation.apply(edit self, action: Action) {
