@@ -118,7 +118,7 @@ test "so does one whose tree wouldn't last" with scenarios {
       run_command(each("- --hello 62 --loss 0", "- --loss 80"), input: "switch 1 2\nlink 1 2")
     expect result.exit_code == 1 and not result.stdout.contains("Settled")
     expect result.stdout.ends_with(
-      " ticks, since links in use will keep timing out and breaking this tree. "
+      " ticks, since links in use may keep timing out and breaking this tree. "
         + "Try a longer --timeout or a shorter --hello.\n"
     )
   })
@@ -715,6 +715,27 @@ test "that's a link that's needed after the last event, by its name in the table
 
       Messages: 1926 sent, 962 lost at random, 0 repeated.
       NOT SETTLED after 720 ticks, so the tables show only the last moment. Link 2-1 cable 2 loses every message, so no timer can help.
+
+      """
+  })
+}
+
+test "a tree that fails the cautious estimate is only told that it may break" with scenarios {
+  input = "switch 1 2\nlink 1 2"
+  with_tool(() => {
+    result = run_command("- --delay 70 --repeat 100", input: input)
+    expect result.exit_code == 1 and result.stdout == """
+      tick 52: the tree is complete
+
+      switch  root  cost  via
+      1       1        0  -
+      2       1        1  1
+
+      link  cost  state
+      1-2      1  forwarding
+
+      Messages: 122 sent, 9 lost at random, 113 repeated.
+      NOT SETTLED after 183 ticks, since links in use may keep timing out and breaking this tree. Try a longer --timeout or a shorter --hello.
 
       """
   })
