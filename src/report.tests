@@ -98,3 +98,21 @@ test "timers are advised just if no needed link loses everything, or else the fi
 
   expect summary(plan, outcome).cut_text("NOT SETTLED").1?.cut_text(". ").1 == advice
 }
+
+// A run only sees what has happened, and the estimate of the rest errs on the safe side.
+test "any report tells of what's to come only as a risk, and only of a fragile tree" (seed: u32) {
+  var rng = random.new(seed)
+  plan = helpers.random_layout(edit rng)
+  conditions = Conditions {
+    ..clean,
+    loss: each(0, rng.between(0, 100)),
+    repeat: rng.between(0, 100),
+    delay: rng.between(1, 15),
+    seed,
+  }
+
+  outcome = simulator.run(plan, conditions, (_, _) => {})
+  words = summary(plan, outcome).words().list()
+  expect not words.has("will")
+  expect words.has("may") == (outcome.verdict is :fragile)
+}
