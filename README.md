@@ -121,7 +121,8 @@ Three things have to hold. If one doesn't, the run says NOT SETTLED.
 2. The network is *at rest*: every message that's held or in flight is up to date.
 3. The tree will *last*: given the timers, the delay and the loss of each link in use, a timeout on one
    of them is on average at least 100,000 hellos away. With no loss, `hello + delay - 1 <= timeout` is
-   enough.
+   enough. This is an estimate that errs on the safe side, so with a long delay it can fail a tree that
+   would last. The report then says that links "may keep timing out".
 
 The *needed tree* is the one that the switches should end on after the last event, in every group. If
 it wouldn't last, the run is given up `10 * (delay + timeout + 1)` ticks after the last event, however

@@ -86,7 +86,7 @@ fn verdict(layout: Layout, outcome: Outcome) -> Text {
 
   :settled(tick) = outcome.verdict else {
     why = if outcome.verdict is :fragile {
-      "since links in use will keep timing out and breaking this tree"
+      "since links in use may keep timing out and breaking this tree"
     } else {
       "so the tables show only the last moment"
     }
