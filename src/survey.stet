@@ -51,6 +51,10 @@ pub fn run(layout: Layout, conditions: Conditions) -> Survey? {
     }
   }
 
+  // Whatever the losses, it's refused if the last event and the timers leave no tick over.
+  spec last_event_at = layout.events.last()?.tick else 0
+  claim if last_event_at + conditions.delay + conditions.timeout + 1 >= 4_294_967_295 { fails }
+
   if is_sure_to_end_too_late(layout, conditions) { fail too_late() }
   var plain = Simulation(layout, conditions)
   verdict = plain.play(layout.events, (_, _) => {}, _ => {})

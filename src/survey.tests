@@ -136,6 +136,23 @@ test "that refusal goes by the links' own losses" {
   expect not is_sure_to_end_too_late(radio, clean)
 }
 
+// Making the run, or judging whether its tree would last, would take this past its time limit.
+test "any survey that's sure to be too late is refused at once" (seed: u32) {
+  var rng = random.new(seed)
+  var plan = helpers.with_random_losses(helpers.random_layout(edit rng), edit rng)
+  conditions = Conditions {
+    ..clean,
+    loss: rng.between(0, 100),
+    delay: each(1, rng.between(1, 1_000_000_000)),
+    timeout: each(10, rng.between(1, 3_000_000_000)),
+  }
+
+  first_too_late = 4_294_967_295 - (conditions.delay + conditions.timeout + 1)
+  tick = each(first_too_late, rng.between(first_too_late, 4_294_967_295))
+  plan.events.push(Event { tick, action: :restart(0) })
+  expect run(plan, conditions) fails Error { .. }
+}
+
 test "the worst come first: not settled, then most cut off, then the longest outage" {
   results: List<(List<Size>, Recovery?)> = [
     ([], Recovery { interrupted: 1, outage: 7 }),
