@@ -22,7 +22,8 @@ None.
 10. A link's own loss decides the fate of that link's messages, both ways, and of no other link's.
 11. A layout with no `loss` in it gives exactly the output that it gave before links could have one,
     except in the row, the place and the count of a trial that doesn't settle, in when a run whose
-    needed tree wouldn't last is given up, and in the words after NOT SETTLED.
+    needed tree wouldn't last is given up, in the words after NOT SETTLED, and in refusing a survey
+    that's sure to be too late.
 12. Giving up early never changes a verdict: it's only done if the needed tree wouldn't last.
 
 ## Other rules
@@ -64,8 +65,7 @@ None.
 - The same layout, options and seed always give the same output.
 - `--survey` tries each single failure at T, the tick after the plain run ends. It's refused with
   `--trace`, with `--crashes` above 0, or if T is past tick 2^32 - 1. A trial may run on past that tick.
-- That refusal comes at once if the last event and the timers already put T too late, and even a tree
-  of the lossiest links would last. Otherwise the plain run is made first, since one that doesn't
-  settle exits with 1.
+- That refusal comes at once if the last event's tick (or 0) plus `delay + timeout + 1` is 2^32 - 1 or
+  more, even if the plain run wouldn't settle. Otherwise the plain run is made first.
 - In a survey, the hub of a group is its lowest survivor even if that one is left all alone, so the
   switches that are cut off can be the larger part.

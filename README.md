@@ -89,6 +89,9 @@ options and seed, and `--trace` in place of `--survey`. It goes exactly as the t
 | 2 | It's given with `--trace`, or with `--crashes` above 0, or T is past tick 2^32 - 1. |
 | 4 | Everything settles, but a failure cuts off a switch, or the plain run doesn't end as one tree. |
 
+If the last event's tick (or 0) plus `delay + timeout + 1` is 2^32 - 1 or more, the survey is refused
+at once, whatever the losses, and even if the plain run wouldn't settle.
+
 Each trial goes on from a copy of the plain run, and they share the machine's cores. On four, a grid of
 100 whose last event is at tick 100,000 takes about 2 seconds, and a grid of 1,024 half a minute.
 
@@ -176,6 +179,8 @@ are only tested.
   in src/failures.stet). Printing their identifiers, and the totals, are only tested.
 - A trial has no forwarding loop, since `never_loops` covers every network. It gets numbers only if it
   passes the same check for being settled as any run, and otherwise its row says NOT SETTLED.
+- A survey is refused if its last event and its timers leave no tick for T, whatever the losses. That
+  this comes at once, and that no other is refused without a run, is only tested.
 - A survey exits with 0 only if the plain run settled with one root, and every trial settled and cut off
   nobody.
 

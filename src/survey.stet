@@ -75,13 +75,11 @@ pub fn run(layout: Layout, conditions: Conditions) -> Survey? {
 // A failure has to come at a tick that a layout could name, or it couldn't be reproduced.
 fn tick_after(end: Size) -> Ticks { Ticks.of(end + 1) else fail too_late() }
 
-// This saves half an hour's wait for a refusal. A run whose links might not last is left to take
-// its time, since one that doesn't settle is printed and not refused.
+// No run ends sooner than a settling time after its last event. Going by that alone saves up to
+// half an hour's wait for a refusal.
 fn is_sure_to_end_too_late(layout: Layout, conditions: Conditions) -> Bool {
   earliest_end = (layout.events.last()?.tick else 0) + simulator.settling_time(conditions)
-  losses = simulator.link_losses(layout, conditions).sorted()
-  worst_tree = losses.last_items(layout.ids.size - 1)
-  earliest_end >= u32.max_value() and conditions.can_sustain(worst_tree)
+  earliest_end >= u32.max_value()
 }
 
 fn too_late() -> Error {

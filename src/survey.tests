@@ -116,7 +116,7 @@ test "a trial that gives up, or whose tree wouldn't last, tells only whom it cut
 expect tick_after(4_294_967_294) == 4_294_967_295
 expect tick_after(4_294_967_295) fails Error { .. }
 
-test "a survey is refused without a run only if that would settle, and too late" {
+test "a survey is refused without a run only if that's sure to end too late" {
   // This run ends 12 ticks after its event, so 4,294,967,282 is the last that leaves a tick over.
   pair = "switch 1 2\nlink 1 2\n"
   expect run(layout.parse("{pair}at 50 mend 1 2"), clean)?.tick == 50 + 13
@@ -124,16 +124,16 @@ test "a survey is refused without a run only if that would settle, and too late"
 
   late = layout.parse("{pair}at 4294967283 mend 1 2")
   expect run(late, clean) fails Error { .. }
-  expect not is_sure_to_end_too_late(late, Conditions { ..clean, loss: 100 })
+  expect run(late, Conditions { ..clean, loss: 100 }) fails Error { .. }
 }
 
-test "that refusal goes by the links' own losses" {
+test "that refusal doesn't depend on the links' own losses" {
   late = "at 4294967283 restart 1"
   cable = layout.parse("switch 1 2\nlink 1 2 loss 0\n{late}")
   expect run(cable, Conditions { ..clean, loss: 100 }) fails Error { .. }
 
   radio = layout.parse("switch 1 2\nlink 1 2 loss 100\nlink 1 2 cost 5\n{late}")
-  expect not is_sure_to_end_too_late(radio, clean)
+  expect run(radio, clean) fails Error { .. }
 }
 
 // Making the run, or judging whether its tree would last, would take this past its time limit.
