@@ -165,9 +165,11 @@ are only tested.
     (`other_links_are_blocked` in src/rest.stet).
   - It stays that way, with the same routes and the same ports forwarding, until there's an event or
     either end of a link in use hears nothing new for a whole timeout (`stays_at_rest`).
-- After its last event, a run gets at least `2 * (delay + timeout)` ticks for each switch before it's
-  given up, unless it's judged hopeless. That's meant for a run whose needed tree wouldn't last, but
-  the judgment is only tested.
+- After its last event, a run gets at least `10 * (delay + timeout + 1)` ticks before it's given up, and
+  `4 * (delay + timeout)` more for each switch unless its needed tree wouldn't last.
+- **Giving up early never changes a verdict** (`is_hopeless` in src/simulator.stet). However such a run
+  might come to rest, it would use exactly the links of the needed tree (src/needed.stet), and so fail
+  the same estimate.
 - **A link's own loss decides whether its messages are lost** (`Simulation.send` in src/simulator.stet).
   A run starts each link with its own loss, or else `--loss`, and nothing that happens changes that.
   In either direction, a message is lost at random exactly when a random number from 0 to 99 is below
@@ -192,6 +194,8 @@ are only tested.
   link in use would time out (src/conditions.stet), but the estimate isn't proved. It's compared with
   the breaks counted on a simulated link, and settled networks with no loss are run on to see that they
   hold.
+- That a run whose needed tree wouldn't last ends no later than it should, and which link its report
+  names. Random runs are compared with the same search, and large grids are timed.
 - That the estimate is given the losses of just the links in use, and that a layout with losses settles
   on the same tree as without them. Random layouts with mixed losses are compared with the same search.
 - That `loss P` on every link goes just as `--loss P` does, and that a layout with no `loss` prints

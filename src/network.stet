@@ -170,6 +170,17 @@ pub fn Network.carries_traffic(self, link: Size) -> Bool {
     and @links[link].ends.all(end => @nodes[end.node].switch.is_forwarding(end.port))
 }
 
+// The links that carry traffic, in order.
+pub fn Network.links_in_use(self) -> List<Size> {
+  claim never panics
+  claim result.strictly_sorted((a, b) => a < b)
+  claim every link: Size {
+    result.has(link) == (link < @links.size and @carries_traffic(link))
+  }
+
+  List.filled_by(@links.size, link => Size(link)).filter(link => @carries_traffic(link))
+}
+
 // The same switches are up, and joined by the same links, of which the same are cut.
 pub spec fn has_same_wiring(before: Network, after: Network) -> Bool {
   after.links.size == before.links.size

@@ -74,12 +74,14 @@ pub fn run<E>(
     will_last(result.network, link_losses(layout, conditions), conditions)
   }
 
-  // If its needed tree would last, a network gets the time in which word of a lost root is sure to
-  // be gone (see `wait`), and as long again for true word to spread.
+  // Every run gets ten settling times. Unless it's hopeless, it also gets four times as long as
+  // word of a lost root can take to be gone (see `wait`).
   claim if succeeds and result.verdict is :gave_up {
     waited = result.ticks - (layout.events.last()?.tick else 0)
-    waited >= 2 * layout.ids.size * (conditions.delay + conditions.timeout)
-      or is_hopeless(result.network, link_losses(layout, conditions), conditions)
+    exchange = conditions.delay + conditions.timeout
+    waited >= 10 * (exchange + 1)
+      and (waited >= 10 * (exchange + 1) + 4 * layout.ids.size * exchange
+        or is_hopeless(result.network, link_losses(layout, conditions), conditions))
   }
 
   var simulation = Simulation(layout, conditions)
@@ -101,8 +103,10 @@ pub fn Simulation.play<E>(
   claim if succeeds and result is :settled(_) { will_last(@network, @losses, @conditions) }
   claim if succeeds and result is :gave_up {
     waited = @now - (events.last()?.tick else 0)
-    waited >= 2 * @network.nodes.size * (@conditions.delay + @conditions.timeout)
-      or is_hopeless(@network, @losses, @conditions)
+    exchange = @conditions.delay + @conditions.timeout
+    waited >= 10 * (exchange + 1)
+      and (waited >= 10 * (exchange + 1) + 4 * @network.nodes.size * exchange
+        or is_hopeless(@network, @losses, @conditions))
   }
 
   var pending = Deque.of(events), tracer = Tracer(@network)
@@ -150,18 +154,30 @@ pub fn Simulation.play<E>(
 
 // A network at rest changes only if a link in use times out. Is that rare enough?
 fn will_last(network: Network, losses: [Percent], conditions: Conditions) -> Bool {
-  var in_use = List<Percent>()
-  for link, loss in losses {
-    if network.carries_traffic(link) { in_use.push(loss) }
-  }
-
-  conditions.can_sustain(in_use)
+  conditions.can_sustain(network.links_in_use().map(link => losses[link]))
 }
 
 // The needed tree wouldn't last, so there's no use in waiting for it. The links in use now can't be
 // judged in its place, since a lossy one may yet be blocked.
 fn is_hopeless(network: Network, losses: [Percent], conditions: Conditions) -> Bool {
-  not conditions.can_sustain(needed.links(network).map(link => losses[link]))
+  // Waiting wouldn't change the verdict. However the network came to rest with no further event, it
+  // would be called settled just if it isn't hopeless now.
+  claim every later: Network {
+    if will_last(later, losses, conditions) returns lasts {
+      if has_same_wiring(network, later) and rest.is_at_rest(later) { lasts == not result }
+    }
+  }
+
+  links = needed.links(network)
+  prove every later: Network {
+    if has_same_wiring(network, later) and rest.is_at_rest(later) {
+      identical(links, later.links_in_use())
+    }
+  } by {
+    same_members_sorted(links, later.links_in_use(), (a, b) => a < b)
+  }
+
+  not conditions.can_sustain(links.map(link => losses[link]))
 }
 
 // How long a complete tree has to last before the run may end. By then, whatever was in flight when
@@ -243,6 +259,7 @@ fn Simulation.wait(edit self, ticks: Size) {
 // One tick: messages arrive, every switch thinks, and then those with something to say speak.
 fn Simulation.step(edit self) {
   claim @now == old @now + 1
+  claim has_same_wiring(old @network, @network)
   claim every watch: Watch {
     if is_fading(old self, watch, old @now) { is_fading(self, watch, @now) }
   }
