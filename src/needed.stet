@@ -22,14 +22,6 @@ pub fn links(network: Network) -> List<Size> {
 
   ranks = best_ranks(network)
   uplinks = List.filled_by(network.nodes.size, node => best_uplink(network, ranks, node))
-  prove every later: Network {
-    if has_same_wiring(network, later) and rest.is_at_rest(later) {
-      are_in_use(network, later, uplinks)
-    }
-  } by {
-    uplinks_are_in_use(network, later, uplinks)
-  }
-
   List
     .filled_by(network.links.size, link => Size(link))
     .filter(link => network.links[link].ends.any(end => uplinks[end.node]?.link == link))

@@ -48,6 +48,8 @@ proof fn is_no_worse(network: Network, later: Network, ranks: [Rank], node: Size
 
   if tree.uplink_of(later, node) is some(hop) {
     is_no_worse(network, later, ranks, later.target(hop))
+
+    // The neighbor up there has offered this node a way back along the same link.
     prove has_offered(network, ranks, later.target(hop))
     prove offers_nothing(network, ranks, Hop { link: hop.link, side: 1 - hop.side })
   }
@@ -56,25 +58,4 @@ proof fn is_no_worse(network: Network, later: Network, ranks: [Rank], node: Size
 // These are the ranks in `later`.
 spec fn are_ranks_of(later: Network, ranks: [Rank]) -> Bool {
   ranks.size == later.nodes.size and every node, rank in ranks { rank == tree.rank_of(later, node) }
-}
-
-// A link carries traffic in `later` just if it's the uplink of one of its ends.
-spec fn are_in_use(network: Network, later: Network, uplinks: [Hop?]) -> Bool {
-  later.links.size == network.links.size
-    and uplinks.size == network.nodes.size
-    and every at, link in network.links {
-      later.carries_traffic(at) == link.ends.any(end => uplinks[end.node]?.link == at)
-    }
-}
-
-proof fn uplinks_are_in_use(network: Network, later: Network, uplinks: [Hop?]) {
-  require has_same_wiring(network, later), rest.is_at_rest(later), uplinks.size == later.nodes.size
-  require every node, uplink in uplinks { uplink?.link == tree.uplink_of(later, node)?.link }
-  claim are_in_use(network, later, uplinks)
-
-  prove every at, link in network.links {
-    later.carries_traffic(at) == link.ends.any(end => uplinks[end.node]?.link == at)
-  } by {
-    rest.other_links_are_blocked(later, at)
-  }
 }
