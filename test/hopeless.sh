@@ -32,8 +32,17 @@ grep -q '^NOT SETTLED after 660 ticks' out
 
 grid 10 '(id >= side ? "cost 19 loss 100" : "loss 0")' '"loss 0"' > dead_spares
 expect_not_settled dead_spares --survey
-grep -q '^Failures: 280 tried, 0 cut off a switch, 189 not settled\.$' out
 
-# Only the switches of the bottom row can crash, and only the spares be cut, with no need of a spare.
-[ "$(grep -Ec '^crash ([0-9]|[1-8][0-9]) +\? +\?  NOT SETTLED$' out)" = 90 ]
-[ "$(grep -Ec '^cut [0-9]+ [0-9]+ +0 +0  -$' out)" = 81 ]
+# A dead spare is needed after any failure but the cut of one, or a crash in the bottom row.
+awk 'function row(name, rest) { printf "%-9s  %s\n", name, rest }
+BEGIN {
+  unsettled = "          ?       ?  NOT SETTLED"
+  harmless = "          0       0  -"
+  print "Settled at tick 54, as one tree.\nEach failure is tried alone, at tick 121.\n"
+  row("failure", "interrupted  outage  cut off")
+  for (id = 0; id < 90; id++) row("crash " id, unsettled)
+  for (id = 1; id < 100; id++) row("cut " id " " (id < 10 ? id - 1 : id - 10), unsettled)
+  for (id = 90; id < 100; id++) row("crash " id, harmless)
+  for (id = 10; id < 100; id++) if (id % 10 > 0) row("cut " id " " (id - 1), harmless)
+  print "\nFailures: 280 tried, 0 cut off a switch, 189 not settled."
+}' | diff - out
