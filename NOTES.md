@@ -21,10 +21,12 @@ None.
 9. Rules 1 and 6 hold for each trial of a survey, as for any other run.
 10. A link's own loss decides the fate of that link's messages, both ways, and of no other link's.
 11. A layout with no `loss` in it gives exactly the output that it gave before links could have one,
-    except in the row, the place and the count of a trial that doesn't settle, in when a run whose
-    needed tree wouldn't last is given up, in the words after NOT SETTLED, and in refusing a survey
-    that's sure to be too late.
-12. Giving up early never changes a verdict: it's only done if the needed tree wouldn't last.
+    except in these:
+    - the row, place and count of a trial that doesn't settle
+    - when a run whose needed tree wouldn't last is given up
+    - "may keep timing out", and the naming of a needed link that loses everything
+    - the refusal of a survey that's sure to be too late
+12. Giving up early never changes whether a run is called settled, or the output of one that is.
 
 ## Other rules
 
@@ -65,7 +67,5 @@ None.
 - The same layout, options and seed always give the same output.
 - `--survey` tries each single failure at T, the tick after the plain run ends. It's refused with
   `--trace`, with `--crashes` above 0, or if T is past tick 2^32 - 1. A trial may run on past that tick.
-- That refusal comes at once if the last event's tick (or 0) plus `delay + timeout + 1` is 2^32 - 1 or
-  more, even if the plain run wouldn't settle. Otherwise the plain run is made first.
 - In a survey, the hub of a group is its lowest survivor even if that one is left all alone, so the
   switches that are cut off can be the larger part.

@@ -129,7 +129,8 @@ Three things have to hold. If one doesn't, the run says NOT SETTLED.
 
 The *needed tree* is the one that the switches should end on after the last event, in every group. If
 it wouldn't last, the run is given up `10 * (delay + timeout + 1)` ticks after the last event, however
-large the site is. Any other run also gets time for each switch. The same goes for a survey's trials.
+large the site is. It ends sooner if it comes to rest, and a tree that's complete just then is given
+its time. Any other run also gets time for each switch. The same goes for a survey's trials.
 
 A run that doesn't settle suggests other timers, unless the needed tree has a link that loses
 everything. Then it names the first in the layout: "Link 2-3 loses every message, so no timer can help."
@@ -167,9 +168,9 @@ are only tested.
     either end of a link in use hears nothing new for a whole timeout (`stays_at_rest`).
 - After its last event, a run gets at least `10 * (delay + timeout + 1)` ticks before it's given up, and
   `4 * (delay + timeout)` more for each switch unless its needed tree wouldn't last.
-- **Giving up early never changes a verdict** (`is_hopeless` in src/simulator.stet). However such a run
-  might come to rest, it would use exactly the links of the needed tree (src/needed.stet), and so fail
-  the same estimate.
+- **Giving up early never changes whether a run is called settled** (`is_hopeless` in
+  src/simulator.stet). However such a run might come to rest, it would use exactly the links of the
+  needed tree (src/needed.stet), and so fail the same estimate.
 - **A link's own loss decides whether its messages are lost** (`Simulation.send` in src/simulator.stet).
   A run starts each link with its own loss, or else `--loss`, and nothing that happens changes that.
   In either direction, a message is lost at random exactly when a random number from 0 to 99 is below
@@ -199,7 +200,7 @@ are only tested.
 - That the estimate is given the losses of just the links in use, and that a layout with losses settles
   on the same tree as without them. Random layouts with mixed losses are compared with the same search.
 - That `loss P` on every link goes just as `--loss P` does, and that a layout with no `loss` prints
-  what it always has.
+  what it always has, but for the exceptions in rule 11 of NOTES.md.
 - That the simulated network is the layout's, and that its events happen when the layout says.
 - The tick that the verdict names, and the trace. Both are compared with a replay of random runs.
 - That a survey's trial goes as the layout would with that event added, and its `interrupted` and

@@ -1,5 +1,8 @@
 # Reviews
 
+The bugs and questions of both reviews below were settled by the ticket "Five faults when a site
+doesn't settle". The estimate stays cautious, as the owner chose, and the report now says "may".
+
 ## 2027-01-06, of commit 2f5c71f
 
 I found no loop, wrong tree, wrong verdict or panic. I found two cases of minutes of work where seconds
