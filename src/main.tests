@@ -740,3 +740,225 @@ test "a tree that fails the cautious estimate is only told that it may break" wi
       """
   })
 }
+
+test "a trace follows the loss of the root, and its return" with scenarios {
+  input = """
+    switch 1 2 3
+    link 1 2
+    link 2 3
+    link 3 1
+    at 20 crash 1
+    at 60 restart 1
+    """
+  with_tool(() => {
+    result = run_command("- --trace {faultless}", input: input)
+    expect result.exit_code == 0 and result.stdout == """
+      tick 2: switch 2 takes 1 as root
+      tick 2: switch 3 takes 1 as root
+      tick 4: link 1-2 starts carrying traffic
+      tick 4: link 3-1 starts carrying traffic
+      tick 4: the tree is complete
+      tick 20: switch 1 crashes
+      tick 20: link 1-2 stops carrying traffic
+      tick 20: link 3-1 stops carrying traffic
+      tick 20: the tree is broken
+      tick 30: switch 2 takes 2 as root
+      tick 30: switch 3 takes 3 as root
+      tick 31: switch 3 takes 2 as root
+      tick 33: link 2-3 starts carrying traffic
+      tick 33: the tree is complete
+      tick 60: switch 1 restarts
+      tick 60: switch 1 takes 1 as root
+      tick 60: the tree is broken
+      tick 61: switch 2 takes 1 as root
+      tick 61: switch 3 takes 1 as root
+      tick 61: link 2-3 stops carrying traffic
+      tick 63: link 1-2 starts carrying traffic
+      tick 63: link 3-1 starts carrying traffic
+      tick 63: the tree is complete
+
+      switch  root  cost  via
+      1       1        0  -
+      2       1        1  1
+      3       1        1  1
+
+      link  cost  state
+      1-2      1  forwarding
+      2-3      1  blocked
+      3-1      1  forwarding
+
+      Messages: 135 sent, 0 lost at random, 0 repeated.
+      Settled at tick 63, as one tree.
+
+      """
+  })
+}
+
+test "random crashes come after the layout's events, and spare a switch that's down"
+    with scenarios {
+  input = """
+    switch 1 2 3 4
+    link 1 2
+    link 2 3
+    link 3 4
+    link 4 2 cost 3
+    at 50 crash 1
+    """
+  with_tool(() => {
+    result = run_command("- --crashes 3 --seed 5", input: input)
+    expect result.exit_code == 0 and result.stdout == """
+      tick 18: the tree is complete
+      tick 50: switch 1 crashes
+      tick 50: the tree is broken
+      tick 127: the tree is complete
+      tick 147: switch 2 crashes
+      tick 147: the tree is broken
+      tick 175: switch 3 crashes
+      tick 237: the tree is complete
+      tick 248: switch 2 restarts
+      tick 248: the tree is broken
+      tick 257: the tree is complete
+      tick 259: switch 3 restarts
+      tick 259: the tree is broken
+      tick 272: the tree is complete
+      tick 321: switch 2 crashes
+      tick 321: the tree is broken
+      tick 371: switch 2 restarts
+      tick 385: the tree is complete
+
+      switch  root  cost  via
+      1       down
+      2       2        0  -
+      3       2        1  2
+      4       2        2  3
+
+      link  cost  state
+      1-2      1  switch down
+      2-3      1  forwarding
+      3-4      1  forwarding
+      4-2      3  blocked
+
+      Messages: 883 sent, 72 lost at random, 72 repeated.
+      Settled at tick 385, as one tree.
+
+      """
+  })
+}
+
+test "ties hold with the largest numbers, in a layout with mixed line endings" with scenarios {
+  input = "switch 9223372036854775807 7 5 0 # four\r"
+    + "link 0 7 cost 4294967295\r\n"
+    + "link 0 5 cost 4294967295\n"
+    + "link 7 9223372036854775807\r"
+    + "link 5 9223372036854775807\r"
+    + "link 9223372036854775807 5\n"
+    + "link 7 7\n"
+  with_tool(() => {
+    result = run_command("- --loss 0 --repeat 0 --delay 1", input: input)
+    expect result.exit_code == 0 and result.stdout == """
+      tick 5: the tree is complete
+
+      switch               root        cost  via
+      9223372036854775807  0     4294967296  5
+      7                    0     4294967295  0
+      5                    0     4294967295  0
+      0                    0              0  -
+
+      link                                 cost  state
+      0-7                            4294967295  forwarding
+      0-5                            4294967295  forwarding
+      7-9223372036854775807                   1  blocked
+      5-9223372036854775807                   1  forwarding
+      9223372036854775807-5 cable 2           1  blocked
+      7-7                                     1  blocked
+
+      Messages: 281 sent, 0 lost at random, 0 repeated.
+      Settled at tick 5, as one tree.
+
+      """
+  })
+}
+
+test "events happen in order of time, and at the same tick in the file's order" with scenarios {
+  input = """
+    switch 1 2
+    link 1 2
+    at 30 restart 2
+    at 30 crash 2
+    at 10 crash 1
+    at 20 crash 1
+    """
+  with_tool(() => {
+    result = run_command("- --loss 0 --repeat 0 --delay 1", input: input)
+    expect result.exit_code == 0 and result.stdout == """
+      tick 4: the tree is complete
+      tick 10: switch 1 crashes
+      tick 10: the tree is broken
+      tick 20: switch 1 crashes
+      tick 30: switch 2 restarts
+      tick 30: switch 2 crashes
+      tick 30: the tree is complete
+
+      switch  root  cost  via
+      1       down
+      2       down
+
+      link  cost  state
+      1-2      1  switch down
+
+      Messages: 15 sent, 0 lost at random, 0 repeated.
+      Every switch is down.
+
+      """
+  })
+}
+
+test "of several links that lose everything, the first that's needed is named" with scenarios {
+  input = """
+    switch 1 2 7 8
+    link 7 8 cost 2 loss 100
+    link 8 7 loss 100
+    link 1 2 loss 100
+    """
+  with_tool(() => {
+    result = run_command("- --loss 0 --repeat 0 --delay 1", input: input)
+    expect result.exit_code == 1 and result.stdout == """
+
+      switch  root  cost  via
+      1       1        0  -
+      2       2        0  -
+      7       7        0  -
+      8       8        0  -
+
+      link         cost  state
+      7-8             2  blocked
+      8-7 cable 2     1  blocked
+      1-2             1  blocked
+
+      Messages: 1242 sent, 1242 lost at random, 0 repeated.
+      NOT SETTLED after 620 ticks, so the tables show only the last moment. Link 8-7 cable 2 loses every message, so no timer can help.
+
+      """
+  })
+}
+
+test "a link's cost is refused without the word `cost`" with scenarios {
+  with_tool(() => {
+    expect run_command("-", input: "switch 1 2\nlink 1 2 5\n")
+      == refusal("line 2: expected `switch ID...`, `link ID ID [cost N]` or `at TICK ...`")
+  })
+}
+
+test "a cut is refused if it doesn't say which of several cables it means" with scenarios {
+  with_tool(() => {
+    expect run_command("-", input: "switch 1 2\nlink 1 2\nlink 2 1\nat 5 cut 1 2\n")
+      == refusal("line 4: pick a link between 1 and 2 with `cable N`, from 1 to 2")
+  })
+}
+
+test "random crashes are refused if they could run past the last tick" with scenarios {
+  with_tool(() => {
+    expect run_command("- --crashes 1", input: "switch 1 2\nlink 1 2\nat 4294967056 restart 1\n")
+      == refusal("--crashes 1 with --timeout 60 could run past tick 4294967295")
+  })
+}
