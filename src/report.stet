@@ -3,9 +3,10 @@ import unicode
 import ./failures { Failure }
 import ./layout { Action, Layout }
 import ./network { Network }
-import ./simulator { Change, Outcome }
+import ./simulator { Outcome }
 import ./survey { Survey, Trial }
 import ./tree
+import ./timeline { Change }
 
 pub fn timeline_entry(layout: Layout, tick: Size, change: Change) -> Text {
   what = match change {

@@ -16,7 +16,7 @@ test "a survey shows each kind of row, and counts those that cut off a switch or
     Trial { failure: :crash(1), cut_off: [0, 2], recovery: Recovery { interrupted: 0, outage: 0 } },
     Trial { failure: :cut(0), cut_off: [], recovery: Recovery { interrupted: 2, outage: 1234567 } },
   ]
-  plain = simulator.run(plan, clean, (_, _) => {})
+  plain = simulator.run(plan, clean)
   expect survey_summary(plan, Survey { plain, tick: 16, trials }) == """
     Settled at tick 4, as one tree.
     Each failure is tried alone, at tick 16.
@@ -86,7 +86,7 @@ test "timers are advised just if no needed link loses everything, or else the fi
   var plan = helpers.with_random_losses(helpers.random_layout(edit rng), edit rng)
   for link, edit cable in plan.cables { cable.parallel_number = link + 1 }  // No two share a name.
   conditions = Conditions { ..clean, loss: each(0, 99, 100), hello: each(2, 30), seed }
-  outcome = simulator.run(plan, conditions, (_, _) => {})
+  outcome = simulator.run(plan, conditions)
   if outcome.verdict is :settled(_) { return }
 
   dead = model.final_tree(plan).links
@@ -111,7 +111,7 @@ test "any report tells of what's to come only as a risk, and only of a fragile t
     seed,
   }
 
-  outcome = simulator.run(plan, conditions, (_, _) => {})
+  outcome = simulator.run(plan, conditions)
   words = summary(plan, outcome).words().list()
   expect not words.has("will")
   expect words.has("may") == (outcome.verdict is :fragile)

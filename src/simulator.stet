@@ -9,19 +9,11 @@ import ./network { End, Network, Node, Side, has_same_wiring }
 import ./rest
 import ./switch { Id, Settings, is_founded }
 import ./tree
+import ./timeline { Change, Tracer }
 
 part proofs/expiry
 
 pub data Counts { sent: Size = 0, lost: Size = 0, repeated: Size = 0 }
-
-// Something that an onlooker would notice.
-pub type Change =
-  | event(Action)
-  | tree_complete
-  | tree_broken
-  | new_root(node: Size, root: Id)  // This and the next two are only told to a trace.
-  | link_opened(Size)
-  | link_closed(Size)
 
 pub type Verdict =
   | settled(since: Size)  // This tree has been complete since this tick, and should last.
@@ -51,6 +43,7 @@ pub type Simulation {
   counts: Counts = Counts {},
   shape: tree.Shape? = none,  // The tree, if it's complete.
   since: Size = 0,            // The tick at which `shape` last changed.
+  tracer: Tracer? = none,     // Only a traced run has one.
 }
   claim every node in @network.nodes {
     node.switch.settings.timeout == @conditions.timeout
@@ -63,10 +56,11 @@ pub type Simulation {
   }
 
 // Runs through the layout's events, and on until the network settles or has had ample time to.
+// `notice` is told of each change, and its tick.
 pub fn run<E>(
   layout: Layout,
   conditions: Conditions,
-  notice: fn(Size, Change) fails E,
+  notice: fn(Size, Change) fails E = ignore_change,
   is_traced: Bool = false,
 ) -> Outcome {
   claim if succeeds and result.verdict is not :gave_up { rest.is_at_rest(result.network) }
@@ -85,7 +79,8 @@ pub fn run<E>(
   }
 
   var simulation = Simulation(layout, conditions)
-  verdict = simulation.play(layout.events, notice, _ => {}, is_traced)
+  if is_traced { simulation.tracer = Tracer(simulation.network) }
+  verdict = simulation.play(layout.events, notice)
   simulation.outcome(verdict)
 }
 
@@ -94,9 +89,8 @@ pub fn run<E>(
 pub fn Simulation.play<E>(
   edit self,
   events: [Event],
-  notice: fn(Size, Change) fails E,
-  look: fn(Network),
-  is_traced: Bool = false,
+  notice: fn(Size, Change) fails E = ignore_change,
+  look: fn(Network) = ignore_network,
 ) -> Verdict {
   claim @losses == old @losses
   claim if succeeds and result is not :gave_up { rest.is_at_rest(@network) }
@@ -109,7 +103,7 @@ pub fn Simulation.play<E>(
         or is_hopeless(@network, @losses, @conditions))
   }
 
-  var pending = Deque.of(events), tracer = Tracer(@network)
+  var pending = Deque.of(events)
   var is_hopeful = false  // The needed tree has been judged, and would last.
   last_event_at = events.last()?.tick else 0
   loop {
@@ -122,9 +116,7 @@ pub fn Simulation.play<E>(
 
     @step()
     look(@network)
-    if is_traced {
-      for change in tracer.catch_up(@network) { notice(now, change) }
-    }
+    @trace(notice)
 
     // An event can turn one complete tree straight into another, as the crash of a leaf does.
     new_shape = tree.shape_if_complete(@network)
@@ -151,6 +143,15 @@ pub fn Simulation.play<E>(
     }
   }
 }
+
+fn Simulation.trace<E>(edit self, notice: fn(Size, Change) fails E) {
+  edit tracer = @tracer else return
+  for change in tracer.catch_up(@network) { notice(@now, change) }
+}
+
+// The defaults for `notice` and `look`.
+pub fn ignore_change(_tick: Size, _change: Change) {}
+pub fn ignore_network(_network: Network) {}
 
 // A network at rest changes only if a link in use times out. Is that rare enough?
 fn will_last(network: Network, losses: [Percent], conditions: Conditions) -> Bool {
@@ -386,38 +387,3 @@ fn next_roll(rng: random.Rng) -> Int {
 
 fn Simulation.happens(edit self, chance: Percent) -> Bool { @rng.below(100) < chance }
 fn Simulation.arrival(edit self) -> Int { @now + @rng.between(1, @conditions.delay) }
-
-// What a trace has told so far: the root of each switch that's up, and whether each link carries
-// traffic.
-type Tracer { roots: List<Id?>, is_open: List<Bool> }
-
-fn Tracer.new(network: Network) -> Tracer {
-  Tracer {
-    roots: network.nodes.map(root_if_up),
-    is_open: List.filled_by(network.links.size, link => network.carries_traffic(link)),
-  }
-}
-
-fn root_if_up(node: Node) -> Id? {
-  if node.is_up { node.switch.route.rank.root } else { none }
-}
-
-// Returns what has changed since the last call. Closings come before openings, so that one tick's
-// changes don't look like a loop when they're read in order.
-fn Tracer.catch_up(edit self, network: Network) -> List<Change> {
-  told = replace(edit self, Tracer(network))
-  var changes = List<Change>()
-  for node, root in @roots {
-    if root != told.roots[node] and root is some(id) { changes.push(:new_root(node, id)) }
-  }
-
-  for link, is_open in @is_open {
-    if told.is_open[link] and not is_open { changes.push(:link_closed(link)) }
-  }
-
-  for link, is_open in @is_open {
-    if is_open and not told.is_open[link] { changes.push(:link_opened(link)) }
-  }
-
-  changes
-}

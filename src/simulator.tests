@@ -1,12 +1,9 @@
 import ./helpers { random_layout, with_random_losses }
 import ./model
+import ./timeline { Change }
 
 const clean = Conditions { loss: 0, repeat: 0, delay: 1, hello: 2, timeout: 10, seed: 1 }
 const stormy = Conditions { loss: 30, repeat: 30, delay: 12, hello: 2, timeout: 60, seed: 1 }
-
-fn run_quietly(layout: Layout, conditions: Conditions) -> Outcome {
-  run(layout, conditions, (_, _) => {})
-}
 
 fn tree_of(network: Network) -> model.Tree {
   var places = List<model.Place?>(), links = List<Size>()
@@ -23,7 +20,7 @@ fn tree_of(network: Network) -> model.Tree {
 }
 
 fn expect_right_tree(layout: Layout, conditions: Conditions) {
-  outcome = run_quietly(layout, conditions)
+  outcome = run(layout, conditions)
   expect outcome.verdict is :settled(_)
   expect tree_of(outcome.network) == model.final_tree(layout)
 }
@@ -53,7 +50,7 @@ test "a run settles at the tick since which its final tree has stood complete" (
   var rng = random.new(seed)
   plan = random_layout(edit rng)
   conditions = Conditions { ..each(clean, stormy, hasty), seed }
-  outcome = run_quietly(plan, conditions)
+  outcome = run(plan, conditions)
   final_tree = model.final_tree(plan)
   var since = 1
   replay(plan, conditions, outcome.ticks, (tick, network) => {
@@ -68,12 +65,12 @@ test "a run that's ended can go on to one more event, as if its layout had had i
   plan = random_layout(edit rng)
   conditions = Conditions { ..each(clean, stormy, hasty), seed }
   var simulation = Simulation(plan, conditions)
-  _ = simulation.play(plan.events, (_, _) => {}, _ => {})
+  _ = simulation.play(plan.events)
 
   action = each(Action.crash(rng.below(plan.ids.size)), Action.cut(rng.below(plan.cables.size)))
   event = Event { tick: simulation.now + 1, action }
-  verdict = simulation.play([event], (_, _) => {}, _ => {})
-  whole = run_quietly(Layout { ..plan, events: plan.events + [event] }, conditions)
+  verdict = simulation.play([event])
+  whole = run(Layout { ..plan, events: plan.events + [event] }, conditions)
   expect verdict == whole.verdict and simulation.now == whole.ticks
   expect simulation.counts == whole.counts and simulation.network.nodes == whole.network.nodes
 }
@@ -192,7 +189,7 @@ test "a run doesn't come to rest on the wrong side of a tie, when the right side
   var rested = 0
   for seed in 100..130 {
     conditions = Conditions { loss: 90, repeat: 10, delay: 5, hello: 3, timeout: 60, seed }
-    outcome = run_quietly(plan, conditions)
+    outcome = run(plan, conditions)
     if outcome.verdict is :gave_up { continue }
     expect outcome.verdict is :fragile and tree_of(outcome.network) == model.final_tree(plan)
     rested += 1
@@ -205,14 +202,14 @@ test "a run goes on while a change of age is still on its way down a complete tr
   // Switch 3 goes from two hops to one at the same cost, so no rank below it changes.
   var text = "switch 1 2 3\nlink 1 2\nlink 2 3\nlink 1 3 cost 2\nat 1 cut 1 3\nat 99 mend 1 3\n"
   for id in 4..=40 { text.add("switch {id}\nlink {id - 1} {id}\n") }
-  outcome = run_quietly(layout.parse(text), clean)
+  outcome = run(layout.parse(text), clean)
   :settled(since) = outcome.verdict else panic("it didn't settle")
   expect outcome.ticks > since + settling_time(clean)
   expect outcome.network.nodes[39].switch.route.age == 38
 }
 
 test "a network that loses every message isn't called settled" {
-  outcome = run_quietly(layout.parse("switch 1 2\nlink 1 2"), Conditions { ..clean, loss: 100 })
+  outcome = run(layout.parse("switch 1 2\nlink 1 2"), Conditions { ..clean, loss: 100 })
   expect outcome.verdict is :gave_up and outcome.counts.lost == outcome.counts.sent
 }
 
@@ -234,12 +231,12 @@ test "nor is one that's at rest for now, but whose next hello may be too late" {
     seed: 1,
   }
 
-  expect run_quietly(layout.parse("switch 1 2\nlink 1 2"), conditions).verdict is not :settled(_)
+  expect run(layout.parse("switch 1 2\nlink 1 2"), conditions).verdict is not :settled(_)
 }
 
 test "a run doesn't wait for hellos that are far too slow to keep a link up" {
   conditions = Conditions { ..clean, hello: 100_000 }
-  outcome = run_quietly(layout.parse("switch 1 2\nlink 1 2"), conditions)
+  outcome = run(layout.parse("switch 1 2\nlink 1 2"), conditions)
   expect outcome.verdict is :gave_up and outcome.ticks < 1000
 }
 
@@ -247,7 +244,7 @@ test "whatever the loss and the hello, a run ends within some timeouts per switc
   var rng = random.new(seed)
   plan = random_layout(edit rng)
   conditions = Conditions { ..clean, loss: rng.between(0, 100), hello: rng.between(1, 500), seed }
-  waited = run_quietly(plan, conditions).ticks - (plan.events.last()?.tick else 0)
+  waited = run(plan, conditions).ticks - (plan.events.last()?.tick else 0)
   expect waited <= (4 * plan.ids.size + 11) * (conditions.delay + conditions.timeout + 1)
 }
 
@@ -255,8 +252,8 @@ test "each link in use adds to the risk of a timeout, and a spare one doesn't" {
   conditions = Conditions { loss: 50, repeat: 10, delay: 5, hello: 3, timeout: 60, seed: 1 }
   triangle = layout.parse("switch 1 2 3\nlink 1 2\nlink 2 3\nlink 3 1")
   chain = layout.parse("switch 1 2 3 4\nlink 1 2\nlink 2 3\nlink 3 4")
-  expect run_quietly(triangle, conditions).verdict is :settled(_)
-  expect run_quietly(chain, conditions).verdict is :fragile
+  expect run(triangle, conditions).verdict is :settled(_)
+  expect run(chain, conditions).verdict is :fragile
 }
 
 test "a settled network that's run on keeps its tree, whatever its timers are" (seed: u32) {
@@ -268,7 +265,7 @@ test "a settled network that's run on keeps its tree, whatever its timers are" (
   // This is within a few ticks of the shortest timeout that would do, on either side.
   timeout = max(hello + delay + rng.between(-4, 2), 1)
   conditions = Conditions { loss: 0, repeat: 20, delay, hello, timeout, seed }
-  outcome = run_quietly(plan, conditions)
+  outcome = run(plan, conditions)
   has_links_in_use = not model.final_tree(plan).links.is_empty()
   if has_links_in_use {
     expect (outcome.verdict is :settled(_)) == (timeout >= hello + delay - 1)
@@ -333,8 +330,8 @@ test "the same loss on every link goes as that loss for the run does" (seed: u32
   loss = each(rng.between(0, 100), 100)
   own = Layout { ..plan, cables: plan.cables.map(cable => layout.Cable { ..cable, loss }) }
   conditions = Conditions { ..each(clean, stormy), seed }
-  outcome = run_quietly(own, Conditions { ..conditions, loss: rng.between(0, 100) })
-  expected = run_quietly(plan, Conditions { ..conditions, loss })
+  outcome = run(own, Conditions { ..conditions, loss: rng.between(0, 100) })
+  expected = run(plan, Conditions { ..conditions, loss })
   expect outcome.verdict == expected.verdict and outcome.ticks == expected.ticks
   expect outcome.counts == expected.counts and outcome.network.nodes == expected.network.nodes
 }
@@ -347,7 +344,7 @@ test "a layout with losses settles on the model's tree, just if that tree's link
   conditions = Conditions { ..each(clean, stormy), seed }
   final_tree = model.final_tree(plan)
   losses = final_tree.links.map(link => plan.cables[link].loss else conditions.loss)
-  outcome = run_quietly(plan, conditions)
+  outcome = run(plan, conditions)
   expect (outcome.verdict is :settled(_)) == conditions.can_sustain(losses)
   if outcome.verdict is not :gave_up { expect tree_of(outcome.network) == final_tree }
 }
@@ -368,7 +365,7 @@ test "a run whose needed tree wouldn't last is given up with no wait for each sw
     ("switch 1 2 3\nlink 1 2\nlink 2 3", Conditions { ..clean, loss: 100 }),
     ("switch 1 2 3\nlink 1 2\nlink 2 3", Conditions { ..clean, hello: 200 }),
   )
-  outcome = run_quietly(layout.parse(text), conditions)
+  outcome = run(layout.parse(text), conditions)
   expect outcome.verdict is :gave_up and outcome.ticks == 10 * (1 + 10 + 1)
 }
 
@@ -394,7 +391,7 @@ test "if the model's tree wouldn't last, a run ends at its deadline or sooner at
   }
 
   losses = model.final_tree(plan).links.map(link => plan.cables[link].loss else conditions.loss)
-  outcome = run_quietly(plan, conditions)
+  outcome = run(plan, conditions)
   expect (outcome.verdict is :settled(_)) == conditions.can_sustain(losses)
   if outcome.verdict is :settled(_) { return }
 

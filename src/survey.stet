@@ -57,7 +57,7 @@ pub fn run(layout: Layout, conditions: Conditions) -> Survey? {
 
   if is_sure_to_end_too_late(layout, conditions) { fail too_late() }
   var plain = Simulation(layout, conditions)
-  verdict = plain.play(layout.events, (_, _) => {}, _ => {})
+  verdict = plain.play(layout.events)
   if verdict is not :settled(_) { return none }
 
   tick = tick_after(plain.now)
@@ -91,19 +91,15 @@ fn try_alone(plain: Simulation, tick: Ticks, failure: Failure) -> Trial {
   claim result.failure == failure
   claim are_just_those_cut_off(plain.network, failure, result.cut_off)
   claim if result.recovery is not none {
-    any Simulation.play(_, _, _, _, _) returned verdict { verdict is :settled(_) }
+    any Simulation.play(_, _, _, _) returned verdict { verdict is :settled(_) }
   }
 
   survivors = failures.survivors(plain.network, failure)
   var trial = copy plain, ticks_parted = List.filled(plain.network.nodes.size, 0)
-  verdict = trial.play(
-    [Event { tick, action: failure.action() }],
-    (_, _) => {},
-    network => {
-      is_carrying = List.filled_by(network.links.size, link => network.carries_traffic(link))
-      for node in failures.parted(network, is_carrying, survivors) { ticks_parted[node] += 1 }
-    },
-  )
+  verdict = trial.play([Event { tick, action: failure.action() }], look: network => {
+    is_carrying = List.filled_by(network.links.size, link => network.carries_traffic(link))
+    for node in failures.parted(network, is_carrying, survivors) { ticks_parted[node] += 1 }
+  })
 
   cut_off = failures.cut_off(plain.network, failure)
   if verdict is not :settled(_) { return Trial { failure, cut_off, recovery: none } }

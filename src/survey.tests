@@ -2,6 +2,7 @@ import random
 import ./helpers
 import ./layout { Action }
 import ./model
+import ./timeline { Change }
 
 const clean = Conditions { loss: 0, repeat: 0, delay: 1, hello: 2, timeout: 10, seed: 1 }
 const stormy = Conditions { loss: 30, repeat: 30, delay: 6, hello: 1, timeout: 25, seed: 1 }
@@ -9,7 +10,7 @@ const stormy = Conditions { loss: 30, repeat: 30, delay: 6, hello: 1, timeout: 2
 // The numbers that a survey should give an event, from the trace of a whole run that has it.
 fn recovery_by_rerun(plan: Layout, conditions: Conditions, event: Event) -> Recovery? {
   with_event = Layout { ..plan, events: plan.events + [event] }
-  var changes = Deque<(Size, simulator.Change)>()
+  var changes = Deque<(Size, Change)>()
   outcome =
     simulator.run(with_event, conditions, (tick, change) => changes.push_back((tick, change)), true)
   if outcome.verdict is not :settled(_) { return none }
@@ -88,7 +89,7 @@ test "that holds too if spare links have their own losses, which a trial may not
 
 fn expect_trials_match_reruns(plan: Layout, conditions: Conditions) {
   survey = run(plan, conditions) else panic("it didn't settle")
-  expect survey.tick == simulator.run(plan, conditions, (_, _) => {}).ticks + 1
+  expect survey.tick == simulator.run(plan, conditions).ticks + 1
 
   actions = actions_to_try(plan)
   expect survey.trials.size == actions.size

@@ -1,0 +1,48 @@
+// What a run tells of as it goes, and how a trace finds the changes that only it tells.
+import ./layout { Action }
+import ./network { Network, Node }
+import ./switch { Id }
+
+// Something that an onlooker would notice.
+pub type Change =
+  | event(Action)
+  | tree_complete
+  | tree_broken
+  | new_root(node: Size, root: Id)  // This and the next two are only told to a trace.
+  | link_opened(Size)
+  | link_closed(Size)
+
+// What a trace has told so far: the root of each switch that's up, and whether each link carries
+// traffic.
+pub type Tracer { roots: List<Id?>, is_open: List<Bool> }
+
+pub fn Tracer.new(network: Network) -> Tracer {
+  Tracer {
+    roots: network.nodes.map(root_if_up),
+    is_open: List.filled_by(network.links.size, link => network.carries_traffic(link)),
+  }
+}
+
+fn root_if_up(node: Node) -> Id? {
+  if node.is_up { node.switch.route.rank.root } else { none }
+}
+
+// Returns what has changed since the last call. Closings come before openings, so that one tick's
+// changes don't look like a loop when they're read in order.
+pub fn Tracer.catch_up(edit self, network: Network) -> List<Change> {
+  told = replace(edit self, Tracer(network))
+  var changes = List<Change>()
+  for node, root in @roots {
+    if root != told.roots[node] and root is some(id) { changes.push(:new_root(node, id)) }
+  }
+
+  for link, is_open in @is_open {
+    if told.is_open[link] and not is_open { changes.push(:link_closed(link)) }
+  }
+
+  for link, is_open in @is_open {
+    if is_open and not told.is_open[link] { changes.push(:link_opened(link)) }
+  }
+
+  changes
+}
