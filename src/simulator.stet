@@ -3,6 +3,7 @@
 import random
 import ./aging { Lost, is_cut_off, is_gone, tells_of }
 import ./conditions { Conditions, Percent }
+import ./ending { Verdict, is_hopeless, least_patience, patience, settling_time, will_last }
 import ./layout { Action, Event, Layout }
 import ./needed
 import ./network { End, Network, Node, Side, has_same_wiring }
@@ -11,14 +12,9 @@ import ./switch { Id, Settings, is_founded }
 import ./tree
 import ./timeline { Change, Tracer }
 
-part proofs/expiry
+part delivery, proofs/expiry
 
 pub data Counts { sent: Size = 0, lost: Size = 0, repeated: Size = 0 }
-
-pub type Verdict =
-  | settled(since: Size)  // This tree has been complete since this tick, and should last.
-  | fragile               // It came to rest, but a link in use is too likely to time out.
-  | gave_up
 
 pub data Outcome {
   network: Network,
@@ -153,47 +149,6 @@ fn Simulation.trace<E>(edit self, notice: fn(Size, Change) fails E) {
 pub fn ignore_change(_tick: Size, _change: Change) {}
 pub fn ignore_network(_network: Network) {}
 
-// A network at rest changes only if a link in use times out. Is that rare enough?
-fn will_last(network: Network, losses: [Percent], conditions: Conditions) -> Bool {
-  conditions.can_sustain(network.links_in_use().map(link => losses[link]))
-}
-
-// The needed tree wouldn't last, so there's no use in waiting for it. The links in use now can't be
-// judged in its place, since a lossy one may yet be blocked.
-fn is_hopeless(network: Network, losses: [Percent], conditions: Conditions) -> Bool {
-  // Waiting wouldn't change the verdict. However the network came to rest with no further event, it
-  // would be called settled just if it isn't hopeless now.
-  claim every later: Network {
-    if will_last(later, losses, conditions) returns lasts {
-      if has_same_wiring(network, later) and rest.is_at_rest(later) { lasts == not result }
-    }
-  }
-
-  links = needed.links(network)
-  prove every later: Network {
-    if has_same_wiring(network, later) and rest.is_at_rest(later) {
-      identical(links, later.links_in_use())
-    }
-  } by {
-    same_members_sorted(links, later.links_in_use(), (a, b) => a < b)
-  }
-
-  not conditions.can_sustain(links.map(link => losses[link]))
-}
-
-// How long a complete tree has to last before the run may end. By then, whatever was in flight when
-// it formed has arrived, and has timed out unless it was renewed.
-pub fn settling_time(conditions: Conditions) -> Int { conditions.delay + conditions.timeout + 1 }
-
-// How long even a hopeless run waits after the last event, which is several timeouts.
-fn least_patience(conditions: Conditions) -> Int { 10 * settling_time(conditions) }
-
-// How long any other run waits. Stale word takes up to one exchange per switch to age out, and true
-// word as many again to spread. It can wait at each port for up to a timeout. This adds twice that.
-fn patience(network: Network, conditions: Conditions) -> Int {
-  least_patience(conditions) + 4 * network.nodes.size * (conditions.timeout + conditions.delay)
-}
-
 pub fn Simulation.new(layout: Layout, conditions: Conditions) -> Simulation {
   claim result.losses.size == layout.cables.size and every link, cable in layout.cables {
     result.losses[link] == match cable.loss {
@@ -217,7 +172,7 @@ pub fn Simulation.new(layout: Layout, conditions: Conditions) -> Simulation {
 }
 
 // The percent of each link's messages that are lost.
-pub fn link_losses(layout: Layout, conditions: Conditions) -> List<Percent> {
+fn link_losses(layout: Layout, conditions: Conditions) -> List<Percent> {
   layout.cables.map(cable => cable.loss else conditions.loss)
 }
 
@@ -239,6 +194,9 @@ fn Simulation.apply(edit self, action: Action) {
 
 // Runs some ticks with no events. From any state, and whatever the dice do, `delay + timeout` ticks
 // for each switch are enough for all word of a lost root to be gone.
+//
+// The program never calls this. It's here to carry the aging proof about `step`, which every run
+// uses.
 fn Simulation.wait(edit self, ticks: Size) {
   claim every lost: Lost {
     if is_cut_off(old @network, lost)
@@ -271,24 +229,6 @@ fn Simulation.step(edit self) {
   @send_all()
 }
 
-fn Simulation.deliver_all(edit self) {
-  claim every watch: Watch {
-    if is_fading(old self, watch, @now - 1) { is_fading(self, watch, @now - 1) }
-  }
-
-  claim has_nothing_due(self)
-
-  for link in 0..@network.links.size {
-    invariant every done in 0..link {
-      is_waiting(@network.links[done].ends[0], @now)
-        and is_waiting(@network.links[done].ends[1], @now)
-    }
-
-    @deliver_arrivals(link, 0)
-    @deliver_arrivals(link, 1)
-  }
-}
-
 fn Simulation.tick_all(edit self) {
   claim every watch: Watch {
     if is_fading(old self, watch, @now - 1) and has_nothing_due(old self) {
@@ -308,82 +248,3 @@ fn Simulation.tick_all(edit self) {
     @network.tick(node)
   }
 }
-
-fn Simulation.send_all(edit self) {
-  claim every watch: Watch {
-    if is_fading(old self, watch, @now) { is_fading(self, watch, @now) }
-  }
-
-  for link in 0..@network.links.size {
-    if @network.is_due(link, 0) { @send(link, 0) }
-    if @network.is_due(link, 1) { @send(link, 1) }
-  }
-}
-
-fn Simulation.deliver_arrivals(edit self, link: Size, side: Side) {
-  claim every watch: Watch {
-    if is_fading(old self, watch, @now - 1) { is_fading(self, watch, @now - 1) }
-  }
-
-  claim is_waiting(@network.links[link].ends[side], @now)
-  claim has_same_other_inboxes(old @network, @network, link, side)
-
-  // This goes backward because each delivery moves the last packet into the gap.
-  for position in reverse 0..@network.links[link].ends[side].inbox.size {
-    invariant every at, packet in @network.links[link].ends[side].inbox {
-      at < position or packet.due > @now
-    }
-
-    invariant every watch: Watch {
-      if is_fading(old self, watch, @now - 1) { is_fading(self, watch, @now - 1) }
-    }
-
-    if @network.links[link].ends[side].inbox[position].due <= @now {
-      @network.deliver(link, side, position)
-    }
-  }
-}
-
-fn Simulation.send(edit self, link: Size, side: Side) {
-  claim every watch: Watch {
-    if is_fading(old self, watch, @now) { is_fading(self, watch, @now) }
-  }
-
-  // On either side, the dice and this link's loss alone decide whether the message is lost.
-  spec is_lost = next_roll(old @rng) < (old @losses)[link]
-  claim @counts.lost == old @counts.lost + if is_lost { 1 } else { 0 }
-  claim Network.send returned _
-  claim before Network.send(_, sent_on, sent_from, copies) {
-    sent_on == link and sent_from == side and copies.is_empty() == is_lost
-  }
-
-  // A link with no loss never loses one, and nothing gets across a link that loses them all.
-  claim if @losses[link] == 0 { @counts.lost == old @counts.lost }
-  claim if @losses[link] == 100 {
-    every packet in @network.links[link].ends[1 - side].inbox {
-      (old @network).links[link].ends[1 - side].inbox.has(packet)
-    }
-  }
-
-  @counts.sent += 1
-  if @happens(@losses[link]) {
-    @counts.lost += 1
-    @network.send(link, side, [])
-  } else if @happens(@conditions.repeat) {
-    @counts.repeated += 1
-    arrivals = [@arrival(), @arrival()]
-    @network.send(link, side, arrivals)
-  } else {
-    arrivals = [@arrival()]
-    @network.send(link, side, arrivals)
-  }
-}
-
-// The number from 0 to 99 that these dice would give next.
-fn next_roll(rng: random.Rng) -> Int {
-  var dice = copy rng
-  dice.below(100)
-}
-
-fn Simulation.happens(edit self, chance: Percent) -> Bool { @rng.below(100) < chance }
-fn Simulation.arrival(edit self) -> Int { @now + @rng.between(1, @conditions.delay) }
