@@ -1,5 +1,6 @@
 // The rules for ending a run: when it may be called settled, and when it's given up.
 import ./conditions { Conditions, Percent }
+import ./layout { Event }
 import ./needed
 import ./network { Network, has_same_wiring }
 import ./rest
@@ -48,4 +49,22 @@ pub fn least_patience(conditions: Conditions) -> Int { 10 * settling_time(condit
 // word as many again to spread. It can wait at each port for up to a timeout. This adds twice that.
 pub fn patience(network: Network, conditions: Conditions) -> Int {
   least_patience(conditions) + 4 * network.nodes.size * (conditions.timeout + conditions.delay)
+}
+
+// What has to hold if a run is given up at the tick `now`. After its last event, every run gets ten
+// settling times. Unless it's hopeless, it also gets four times as long as word of a lost root can
+// take to be gone (see `Simulation.wait`). This checks the functions above, so it has its own sums.
+pub spec fn has_waited_enough(
+  network: Network,
+  losses: [Percent],
+  conditions: Conditions,
+  events: [Event],
+  now: Int,
+) -> Bool {
+  waited = now - (events.last()?.tick else 0)
+  time_to_settle = conditions.delay + conditions.timeout + 1
+  time_to_age_out = network.nodes.size * (conditions.delay + conditions.timeout)
+  waited >= 10 * time_to_settle
+    and (waited >= 10 * time_to_settle + 4 * time_to_age_out
+      or is_hopeless(network, losses, conditions))
 }

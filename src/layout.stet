@@ -14,6 +14,9 @@ pub data Cable {
 pub type Action = crash(Size) | restart(Size) | cut(Size) | mend(Size)
 pub data Event { tick: Ticks, action: Action }
 
+// The tick of the last of these events, which are in order of time, or 0 if there are none.
+pub fn last_tick(events: [Event]) -> Size { events.last()?.tick else 0 }
+
 pub data Layout {
   ids: List<Id> = [],
   cables: List<Cable> = [],

@@ -1,13 +1,13 @@
 // Adds crashes at random to a layout's own events.
 import random
-import ./layout { Error, Event, Layout }
+import ./layout { Error, Event, Layout, last_tick }
 import ./switch { Ticks }
 
 // After the layout's last event, crashes one of its surviving switches `count` times, and restarts
 // it each time. Gaps and outages last up to twice the timeout, so outages overlap, and some end
 // before a neighbor has noticed. Fails, whatever the seed, if they might not all fit in a run.
 pub fn add(edit layout: Layout, count: Size, timeout: Ticks, seed: Int) {
-  var tick: Size = layout.events.last()?.tick else 0
+  var tick = last_tick(layout.events)
   if count > (u32.max_value() - tick) / (4 * timeout) {
     fail Error {
       message: "--crashes {count} with --timeout {timeout} could run past tick {u32.max_value()}",

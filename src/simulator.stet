@@ -3,14 +3,16 @@
 import random
 import ./aging { Lost, is_cut_off, is_gone, tells_of }
 import ./conditions { Conditions, Percent }
-import ./ending { Verdict, is_hopeless, least_patience, patience, settling_time, will_last }
-import ./layout { Action, Event, Layout }
+import ./ending {
+  Verdict, has_waited_enough, is_hopeless, least_patience, patience, settling_time, will_last,
+}
+import ./layout { Action, Event, Layout, last_tick }
 import ./needed
 import ./network { End, Network, Node, Side, has_same_wiring }
 import ./rest
 import ./switch { Id, Settings, is_founded }
-import ./tree
 import ./timeline { Change, Tracer }
+import ./tree
 
 part delivery, proofs/expiry
 
@@ -64,15 +66,17 @@ pub fn run<E>(
     will_last(result.network, link_losses(layout, conditions), conditions)
   }
 
-  // Every run gets ten settling times. Unless it's hopeless, it also gets four times as long as
-  // word of a lost root can take to be gone (see `wait`).
   claim if succeeds and result.verdict is :gave_up {
-    waited = result.ticks - (layout.events.last()?.tick else 0)
-    exchange = conditions.delay + conditions.timeout
-    waited >= 10 * (exchange + 1)
-      and (waited >= 10 * (exchange + 1) + 4 * layout.ids.size * exchange
-        or is_hopeless(result.network, link_losses(layout, conditions), conditions))
+    has_waited_enough(
+      result.network,
+      link_losses(layout, conditions),
+      conditions,
+      layout.events,
+      result.ticks,
+    )
   }
+
+  claim if succeeds { result.network.nodes.size == layout.ids.size }
 
   var simulation = Simulation(layout, conditions)
   if is_traced { simulation.tracer = Tracer(simulation.network) }
@@ -80,8 +84,8 @@ pub fn run<E>(
   simulation.outcome(verdict)
 }
 
-// Goes on through these events, and until the network settles or has had ample time to. `look` is
-// shown the network at the end of each tick.
+// Goes on through these events, and until the network settles or has had ample time to. `notice` is
+// told of each change, and `look` is shown the network at the end of each tick.
 pub fn Simulation.play<E>(
   edit self,
   events: [Event],
@@ -92,57 +96,76 @@ pub fn Simulation.play<E>(
   claim if succeeds and result is not :gave_up { rest.is_at_rest(@network) }
   claim if succeeds and result is :settled(_) { will_last(@network, @losses, @conditions) }
   claim if succeeds and result is :gave_up {
-    waited = @now - (events.last()?.tick else 0)
-    exchange = @conditions.delay + @conditions.timeout
-    waited >= 10 * (exchange + 1)
-      and (waited >= 10 * (exchange + 1) + 4 * @network.nodes.size * exchange
-        or is_hopeless(@network, @losses, @conditions))
+    has_waited_enough(@network, @losses, @conditions, events, @now)
   }
 
-  var pending = Deque.of(events)
-  var is_hopeful = false  // The needed tree has been judged, and would last.
-  last_event_at = events.last()?.tick else 0
+  @play_events(events, notice, look)
+  last_event_at = last_tick(events)
+  if not @play_until_rest(last_event_at, least_patience(@conditions), notice, look) {
+    // This is judged only now, since it's costly, and most runs have come to rest by this time.
+    if is_hopeless(@network, @losses, @conditions) { return :gave_up }
+    if not @play_until_rest(last_event_at, patience(@network, @conditions), notice, look) {
+      return :gave_up
+    }
+  }
+
+  if will_last(@network, @losses, @conditions) { :settled(@since) } else { :fragile }
+}
+
+// Each event happens at the start of its tick, so the last event's tick is still to be played.
+fn Simulation.play_events<E>(
+  edit self,
+  events: [Event],
+  notice: fn(Size, Change) fails E,
+  look: fn(Network),
+) {
+  for event in events {
+    while @now + 1 < event.tick { @play_tick(notice, look) }
+    @apply(event.action)
+    notice(@now + 1, :event(event.action))
+  }
+}
+
+// Returns true once the tree has stood for a settling time and the network is at rest, or false if
+// that isn't in sight `wait` ticks after the last event.
+fn Simulation.play_until_rest<E>(
+  edit self,
+  last_event_at: Size,
+  wait: Int,
+  notice: fn(Size, Change) fails E,
+  look: fn(Network),
+) -> Bool {
   loop {
-    now = @now + 1
-    while pending.first() is some(event) and event.tick <= now {
-      @apply(event.action)
-      notice(now, :event(event.action))
-      pending.pop_front()
-    }
-
-    @step()
-    look(@network)
-    @trace(notice)
-
-    // An event can turn one complete tree straight into another, as the crash of a leaf does.
-    new_shape = tree.shape_if_complete(@network)
-    if new_shape != @shape {
-      @shape = new_shape
-      @since = now
-      notice(now, if @shape is none { :tree_broken } else { :tree_complete })
-    }
-
+    @play_tick(notice, look)
     if @shape is not none {
-      if now - max(@since, last_event_at) < settling_time(@conditions) { continue }
-      if rest.is_at_rest(@network) {
-        return if will_last(@network, @losses, @conditions) { :settled(@since) } else { :fragile }
-      }
+      // A complete tree is given its time, even if the wait is over.
+      if @now - max(@since, last_event_at) < settling_time(@conditions) { continue }
+      if rest.is_at_rest(@network) { return true }
     }
 
-    waited = now - last_event_at
-    if waited >= patience(@network, @conditions) { return :gave_up }
-
-    // This is judged late and only once, since it's costly, and most runs have ended by now.
-    if waited >= least_patience(@conditions) and not is_hopeful {
-      if is_hopeless(@network, @losses, @conditions) { return :gave_up }
-      is_hopeful = true
-    }
+    if @now - last_event_at >= wait { return false }
   }
+}
+
+fn Simulation.play_tick<E>(edit self, notice: fn(Size, Change) fails E, look: fn(Network)) {
+  @step()
+  look(@network)
+  @trace(notice)
+  @watch_tree(notice)
 }
 
 fn Simulation.trace<E>(edit self, notice: fn(Size, Change) fails E) {
   edit tracer = @tracer else return
   for change in tracer.catch_up(@network) { notice(@now, change) }
+}
+
+// An event can turn one complete tree straight into another, as the crash of a leaf does.
+fn Simulation.watch_tree<E>(edit self, notice: fn(Size, Change) fails E) {
+  shape = tree.shape_if_complete(@network)
+  if shape == @shape { return }
+  @shape = shape
+  @since = @now
+  notice(@now, if @shape is none { :tree_broken } else { :tree_complete })
 }
 
 // The defaults for `notice` and `look`.

@@ -3,7 +3,7 @@ import parallel
 import ./conditions { Conditions }
 import ./ending
 import ./failures { Failure, are_just_those_cut_off, can_happen }
-import ./layout { Error, Event, Layout }
+import ./layout { Error, Event, Layout, last_tick }
 import ./rest
 import ./simulator { Outcome, Simulation }
 import ./switch { Ticks }
@@ -79,7 +79,7 @@ fn tick_after(end: Size) -> Ticks { Ticks.of(end + 1) else fail too_late() }
 // No run ends sooner than a settling time after its last event. Going by that alone saves up to
 // half an hour's wait for a refusal.
 fn is_sure_to_end_too_late(layout: Layout, conditions: Conditions) -> Bool {
-  earliest_end = (layout.events.last()?.tick else 0) + ending.settling_time(conditions)
+  earliest_end = last_tick(layout.events) + ending.settling_time(conditions)
   earliest_end >= u32.max_value()
 }
 
