@@ -7,7 +7,7 @@ import ./switch { Message }
 pub spec data Lost { root: Int, nodes: SpecSet<Int> }
 
 // None of those nodes is the root and up, and no other that's up has a whole link to any of them.
-pub spec fn is_cut_off(network: Network, lost: Lost) -> Bool {
+pub spec fn is_out_of_reach(network: Network, lost: Lost) -> Bool {
   (every at, node in network.nodes {
     not (lost.nodes.has(at) and node.is_up and node.switch.id == lost.root)
   })
@@ -67,9 +67,9 @@ pub spec fn is_gone(network: Network, lost: Lost) -> Bool {
 // Whatever happens, short of the root's return, word of it can only get older or go. A switch that
 // follows it after a tick has it older than the youngest word that there was.
 pub proof fn only_gets_older(network: Network, move: Move, lost: Lost, age: Int) {
-  require is_cut_off(network, lost), is_aged(network, lost, age)
+  require is_out_of_reach(network, lost), is_aged(network, lost, age)
   claim if moves.after(network, move) returns next {
-    if is_cut_off(next, lost) { is_aged(next, lost, age) }
+    if is_out_of_reach(next, lost) { is_aged(next, lost, age) }
   }
 
   claim if moves.after(network, move) returns next {
@@ -81,10 +81,10 @@ pub proof fn only_gets_older(network: Network, move: Move, lost: Lost, age: Int)
 }
 
 // Every node has lost a root that's down, however they're cabled.
-pub proof fn a_dead_root_is_cut_off(network: Network, lost: Lost) {
+pub proof fn a_dead_root_is_out_of_reach(network: Network, lost: Lost) {
   require every at, node in network.nodes {
     lost.nodes.has(at) and not (node.is_up and node.switch.id == lost.root)
   }
 
-  claim is_cut_off(network, lost)
+  claim is_out_of_reach(network, lost)
 }

@@ -6,7 +6,7 @@ import io
 import system
 import ./conditions { Conditions, Percent }
 import ./layout
-import ./outages
+import ./random_crashes
 import ./report
 import ./simulator
 import ./survey { Survey }
@@ -123,7 +123,7 @@ fn main() -> u8 {
     }
   }
 
-  outages.add(edit plan, options.crashes, options.timeout, options.seed) catch e {
+  random_crashes.add(edit plan, options.crashes, options.timeout, options.seed) catch e {
     return complain(exit_bad_input, e.message)
   }
 

@@ -1,7 +1,7 @@
 // Runs a layout tick by tick, over links that lose, delay and repeat messages. The same seed always
 // gives the same run.
 import random
-import ./aging { Lost, is_cut_off, is_gone, tells_of }
+import ./aging { Lost, is_out_of_reach, is_gone, tells_of }
 import ./conditions { Conditions, Percent }
 import ./ending {
   Verdict, has_waited_enough, is_hopeless, least_patience, patience, settling_time, will_last,
@@ -222,7 +222,7 @@ fn Simulation.apply(edit self, action: Action) {
 // uses.
 fn Simulation.wait(edit self, ticks: Size) {
   claim every lost: Lost {
-    if is_cut_off(old @network, lost)
+    if is_out_of_reach(old @network, lost)
         and ticks >= old @network.nodes.size * (@conditions.delay + @conditions.timeout) {
       is_gone(@network, lost)
     }
@@ -231,7 +231,7 @@ fn Simulation.wait(edit self, ticks: Size) {
   for done in 0..ticks {
     invariant @now == old @now + done
     invariant every lost: Lost {
-      if is_cut_off(old @network, lost) { is_fading(self, watch_from(old self, lost), @now) }
+      if is_out_of_reach(old @network, lost) { is_fading(self, watch_from(old self, lost), @now) }
     }
 
     @step()

@@ -35,7 +35,7 @@ proof fn expiry_grows(watch: Watch, age: Int) {
 // As of the end of the tick `now`, no word of the root has outlived its age.
 spec fn is_fading(simulation: Simulation, watch: Watch, now: Int) -> Bool {
   simulation.conditions.delay == watch.delay
-    and is_cut_off(simulation.network, watch.lost)
+    and is_out_of_reach(simulation.network, watch.lost)
     and (every at, node in simulation.network.nodes {
       if watch.lost.nodes.has(at) and node.is_up { is_fading_at(node, watch, now) }
     })

@@ -1,11 +1,12 @@
-// Adds crashes at random to a layout's own events.
+// Adds crashes at random to a layout's own events, for --crashes.
 import random
 import ./layout { Error, Event, Layout, last_tick }
 import ./switch { Ticks }
 
 // After the layout's last event, crashes one of its surviving switches `count` times, and restarts
-// it each time. Gaps and outages last up to twice the timeout, so outages overlap, and some end
-// before a neighbor has noticed. Fails, whatever the seed, if they might not all fit in a run.
+// it each time. It stays down for up to twice the timeout, and the gaps between crashes are as
+// long. So several can be down at once, and some are back before a neighbor has noticed. Fails,
+// whatever the seed, if they might not all fit in a run.
 pub fn add(edit layout: Layout, count: Size, timeout: Ticks, seed: Int) {
   var tick = last_tick(layout.events)
   if count > (u32.max_value() - tick) / (4 * timeout) {
