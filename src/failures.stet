@@ -83,15 +83,15 @@ pub fn cut_off(network: Network, failure: Failure) -> List<Size> {
   parted(network, is_working, survivors(network, failure))
 }
 
-// Those of the survivors that the open links don't join to their hubs.
-pub fn parted(network: Network, is_open: [Bool], among: [Survivor]) -> List<Size> {
+// Those of the survivors that the chosen links don't join to their hubs.
+pub fn parted(network: Network, is_chosen: [Bool], among: [Survivor]) -> List<Size> {
   claim every node: Size {
     result.has(node) == any one in among {
-      one.node == node and not are_joined(network, is_open, node, one.hub)
+      one.node == node and not are_joined(network, is_chosen, node, one.hub)
     }
   }
 
-  labels = groups.label(network, is_open)
+  labels = groups.label(network, is_chosen)
   among.filter(one => labels[one.node] != labels[one.hub]).map(one => one.node)
 }
 

@@ -162,6 +162,7 @@ pub fn Network.is_working(self, link: Size) -> Bool {
   not @links[link].is_cut and @links[link].ends.all(end => @nodes[end.node].is_up)
 }
 
+// Whether the link works and forwards at both ends. Such a link is said to be in use.
 pub fn Network.carries_traffic(self, link: Size) -> Bool {
   require link < @links.size
   claim never panics
@@ -170,7 +171,12 @@ pub fn Network.carries_traffic(self, link: Size) -> Bool {
     and @links[link].ends.all(end => @nodes[end.node].switch.is_forwarding(end.port))
 }
 
-// The links that carry traffic, in order.
+// For each link, whether it's in use.
+pub fn Network.use_by_link(self) -> List<Bool> {
+  List.filled_by(@links.size, link => @carries_traffic(link))
+}
+
+// The positions of the links in use, in order.
 pub fn Network.links_in_use(self) -> List<Size> {
   claim never panics
   claim result.strictly_sorted((a, b) => a < b)
@@ -178,7 +184,8 @@ pub fn Network.links_in_use(self) -> List<Size> {
     result.has(link) == (link < @links.size and @carries_traffic(link))
   }
 
-  List.filled_by(@links.size, link => Size(link)).filter(link => @carries_traffic(link))
+  is_in_use = @use_by_link()
+  List.filled_by(@links.size, link => Size(link)).filter(link => is_in_use[link])
 }
 
 // The same switches are up, and joined by the same links, of which the same are cut.

@@ -51,16 +51,16 @@ fn Network.meddle(edit self, edit rng: random.Rng) {
 }
 
 test "there's no loop after any step, whatever order things happen in" (seed: u32) {
-  var rng = random.new(seed), links_opened = 0
+  var rng = random.new(seed), times_brought_into_use = 0
   var network = network_of(4, [(0, 1), (1, 2), (2, 3), (3, 1), (2, 3), (0, 2)])
   for _ in 0..5000 {
     count_before = in_use(network).size
     network.meddle(edit rng)
     expect not model.has_loop(4, in_use(network))
-    if in_use(network).size > count_before { links_opened += 1 }
+    if in_use(network).size > count_before { times_brought_into_use += 1 }
   }
 
-  expect links_opened > 0  // A network that never forwards would have no loop either.
+  expect times_brought_into_use > 0  // A network that never forwards would have no loop either.
 }
 
 // The ring 1-2-3 hangs from root 0 by way of switch 4. Its last link is costly, so word of the root

@@ -14,8 +14,8 @@ pub fn timeline_entry(layout: Layout, tick: Size, change: Change) -> Text {
     :tree_complete => "the tree is complete"
     :tree_broken => "the tree is broken"
     :new_root(node, root) => "switch {layout.ids[node]} takes {root} as root"
-    :link_opened(link) => "link {link_name(layout, link)} starts carrying traffic"
-    :link_closed(link) => "link {link_name(layout, link)} stops carrying traffic"
+    :link_in_use(link) => "link {link_name(layout, link)} starts carrying traffic"
+    :link_out_of_use(link) => "link {link_name(layout, link)} stops carrying traffic"
   }
 
   "tick {tick}: {what}\n"

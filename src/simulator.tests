@@ -76,30 +76,30 @@ test "a run that's ended can go on to one more event, as if its layout had had i
 }
 
 test "a trace never shows a loop, and ends at the model's tree" (seed: u32) {
-  var rng = random.new(seed), open = List<Size>()
+  var rng = random.new(seed), in_use = List<Size>()
   plan = random_layout(edit rng)
   _ = run(plan, Conditions { ..stormy, seed }, is_traced: true, notice: (_, change) => {
-    if change is :link_opened(link) { open.push(link) }
-    if change is :link_closed(link) { open.retain(other => other != link) }
-    pairs = open.map(link => (plan.cables[link].first, plan.cables[link].second))
+    if change is :link_in_use(link) { in_use.push(link) }
+    if change is :link_out_of_use(link) { in_use.retain(other => other != link) }
+    pairs = in_use.map(link => (plan.cables[link].first, plan.cables[link].second))
     expect not model.has_loop(plan.ids.size, pairs)
   })
 
-  expect open.sorted() == model.final_tree(plan).links
+  expect in_use.sorted() == model.final_tree(plan).links
 }
 
-test "a trace tells every living switch's root and every open link, at every tick" (seed: u32) {
+test "a trace tells every living switch's root and every link in use, at every tick" (seed: u32) {
   var rng = random.new(seed), changes = Deque<(Size, Change)>()
   plan = random_layout(edit rng)
   conditions = Conditions { ..each(clean, stormy, hasty), seed }
   outcome = run(plan, conditions, (tick, change) => changes.push_back((tick, change)), true)
 
-  var roots = copy plan.ids, is_open = List.filled(plan.cables.size, false)
+  var roots = copy plan.ids, is_in_use = List.filled(plan.cables.size, false)
   replay(plan, conditions, outcome.ticks, (now, network) => {
     while changes.first() is some((tick, change)) and tick == now {
       if change is :new_root(node, root) { roots[node] = root }
-      if change is :link_opened(link) { is_open[link] = true }
-      if change is :link_closed(link) { is_open[link] = false }
+      if change is :link_in_use(link) { is_in_use[link] = true }
+      if change is :link_out_of_use(link) { is_in_use[link] = false }
       changes.pop_front()
     }
 
@@ -107,7 +107,7 @@ test "a trace tells every living switch's root and every open link, at every tic
       expect not node.is_up or roots[at] == node.switch.route.rank.root
     }
 
-    for link in 0..is_open.size { expect is_open[link] == network.carries_traffic(link) }
+    for link in 0..is_in_use.size { expect is_in_use[link] == network.carries_traffic(link) }
   })
 }
 

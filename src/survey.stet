@@ -98,8 +98,9 @@ fn try_alone(plain: Simulation, tick: Ticks, failure: Failure) -> Trial {
   survivors = failures.survivors(plain.network, failure)
   var trial = copy plain, ticks_parted = List.filled(plain.network.nodes.size, 0)
   verdict = trial.play([Event { tick, action: failure.action() }], look: network => {
-    is_carrying = List.filled_by(network.links.size, link => network.carries_traffic(link))
-    for node in failures.parted(network, is_carrying, survivors) { ticks_parted[node] += 1 }
+    for node in failures.parted(network, network.use_by_link(), survivors) {
+      ticks_parted[node] += 1
+    }
   })
 
   cut_off = failures.cut_off(plain.network, failure)

@@ -29,16 +29,16 @@ fn recovery_by_rerun(plan: Layout, conditions: Conditions, event: Event) -> Reco
     if after[node]?.root == after[hub]?.root { hubs[node] = hub }
   }
 
-  var open = List<Size>(), outages = Map<Size, Int>()
+  var in_use = List<Size>(), outages = Map<Size, Int>()
   for now in 1..=outcome.ticks {
     while changes.first() is some((tick, change)) and tick == now {
-      if change is :link_opened(link) { open.push(link) }
-      if change is :link_closed(link) { open.retain(other => other != link) }
+      if change is :link_in_use(link) { in_use.push(link) }
+      if change is :link_out_of_use(link) { in_use.retain(other => other != link) }
       changes.pop_front()
     }
 
     if now < event.tick { continue }
-    pairs = open.map(link => (plan.cables[link].first, plan.cables[link].second))
+    pairs = in_use.map(link => (plan.cables[link].first, plan.cables[link].second))
     expect not model.has_loop(plan.ids.size, pairs)
     for node, hub in hubs {
       if not model.reach(hub, pairs).has(node) { outages.increment(node) }
