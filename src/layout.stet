@@ -57,23 +57,20 @@ fn Reader.add_line(edit self, words: [Str]) {
   match words {
     [] => {}
     ["switch", _, ..] => for word in words[1..] { @add_switch(word) }
-    ["link", first, second] => @add_link(first, second, 1, none)
-    ["link", first, second, "cost", cost] => @add_link(first, second, parse_cost(cost), none)
-    ["link", first, second, "loss", loss] => @add_link(first, second, 1, parse_loss(loss))
-    ["link", first, second, "cost", cost, "loss", loss] => {
-      @add_link(first, second, parse_cost(cost), parse_loss(loss))
-    }
-    ["link", ..] if words.has("loss") => fail Error {
-      message: "expected `link ID ID [cost N] [loss P]`",
-    }
-    ["at", tick, ..] => {
-      event = Event { tick: parse_tick(tick), action: @parse_action(words[2..]) }
-      @layout.events.push(event)
-    }
-    else => fail Error {
-      message: "expected `switch ID...`, `link ID ID [cost N]` or `at TICK ...`",
-    }
+    ["link", ..] => @add_link(words[1..])
+    ["at", tick, ..] => @add_event(tick, words[2..])
+    else => fail misshapen_line()
   }
+}
+
+fn misshapen_line() -> Error {
+  Error { message: "expected `switch ID...`, `link ID ID [cost N]` or `at TICK ...`" }
+}
+
+// The usual complaint leaves out `loss`, so it wouldn't help someone who has tried to give one.
+fn misshapen_link(words: [Str]) -> Error {
+  if not words.has("loss") { return misshapen_line() }
+  Error { message: "expected `link ID ID [cost N] [loss P]`" }
 }
 
 fn Reader.add_switch(edit self, word: Str) {
@@ -83,12 +80,31 @@ fn Reader.add_switch(edit self, word: Str) {
   @layout.ids.push(id)
 }
 
-fn Reader.add_link(edit self, first_id: Str, second_id: Str, cost: LinkCost, loss: Percent?) {
+// Reads `ID ID [cost N] [loss P]`.
+fn Reader.add_link(edit self, words: [Str]) {
+  [first_id, second_id, ..] = words else fail misshapen_link(words)
+  (cost_word, after_cost) = split_setting(words[2..], "cost")
+  (loss_word, left_over) = split_setting(after_cost, "loss")
+  if not left_over.is_empty() { fail misshapen_link(words) }
+
+  cost = cost_word.map(word => parse_number(word, "a cost", 1, u32.max_value())) else 1
+  loss = loss_word.map(word => Percent(parse_number(word, "a loss", 0, 100)))
   first = @find_node(first_id)
   second = @find_node(second_id)
   edit parallel = @links_by_nodes.get_or_insert(unordered(first, second), [])
   parallel.push(@layout.cables.size)
   @layout.cables.push(Cable { first, second, cost, loss, parallel_number: parallel.size })
+}
+
+// If the words begin with this name and a value, splits off the value from the words after it.
+fn split_setting(words: [Str], name: Str) -> (Str?, [Str]) {
+  if words is [first, value, ..] and first == name { (value, words[2..]) } else { (none, words) }
+}
+
+fn Reader.add_event(edit self, tick_word: Str, action_words: [Str]) {
+  tick = parse_number(tick_word, "a tick", 1, u32.max_value())
+  action = @parse_action(action_words)
+  @layout.events.push(Event { tick, action })
 }
 
 fn Reader.parse_action(self, words: [Str]) -> Action {
@@ -124,22 +140,10 @@ fn Reader.find_link(self, first: Str, second: Str, choice: Str?) -> Size {
 
 fn unordered(a: Size, b: Size) -> (Size, Size) { (min(a, b), max(a, b)) }
 
-fn parse_id(word: Str) -> Id {
-  if word.parse_digits(10) is some(number) and Id.of(number) is some(id) { return id }
-  fail Error { message: "`{word}` isn't an identifier from 0 to {Int.max_value()}" }
-}
+fn parse_id(word: Str) -> Id { parse_number(word, "an identifier", 0, Int.max_value()) }
 
-fn parse_cost(word: Str) -> LinkCost {
-  if word.parse_digits(10) is some(number) and LinkCost.of(number) is some(cost) { return cost }
-  fail Error { message: "`{word}` isn't a cost from 1 to {u32.max_value()}" }
-}
-
-fn parse_loss(word: Str) -> Percent {
-  if word.parse_digits(10) is some(number) and Percent.of(number) is some(loss) { return loss }
-  fail Error { message: "`{word}` isn't a loss from 0 to 100" }
-}
-
-fn parse_tick(word: Str) -> Ticks {
-  if word.parse_digits(10) is some(number) and Ticks.of(number) is some(tick) { return tick }
-  fail Error { message: "`{word}` isn't a tick from 1 to {u32.max_value()}" }
+// `what` names the number in a complaint, as in "a cost".
+fn parse_number(word: Str, what: Str, low: Int, high: Int) -> Int {
+  if word.parse_digits(10) is some(number) and low <= number <= high { return number }
+  fail Error { message: "`{word}` isn't {what} from {low} to {high}" }
 }

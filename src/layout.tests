@@ -84,6 +84,10 @@ test complaint {
   "link 1 3 cost 2 loss # 5"   => "line 4: expected `link ID ID [cost N] [loss P]`"
   "link 1 3 loss 5 loss 5"     => "line 4: expected `link ID ID [cost N] [loss P]`"
   "link 1 3 loss 5 cost 2"     => "line 4: expected `link ID ID [cost N] [loss P]`"
+  "link loss"                  => "line 4: expected `link ID ID [cost N] [loss P]`"
+  "link loss 5"                => "line 4: `loss` isn't an identifier from 0 to 9223372036854775807"
+  "link 1 4 cost 0 loss 101"   => "line 4: `0` isn't a cost from 1 to 4294967295"
+  "link 1 4 loss 101"          => "line 4: `101` isn't a loss from 0 to 100"
   "at 0 crash 1"               => "line 4: `0` isn't a tick from 1 to 4294967295"
   "at 5"                       => "line 4: expected `crash ID`, `restart ID`, `cut ID ID` or `mend ID ID`"
   "at 5 cut 1 3"               => "line 4: no earlier line links 1 and 3"

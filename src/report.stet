@@ -5,8 +5,8 @@ import ./layout { Action, Layout }
 import ./network { Network }
 import ./simulator { Outcome }
 import ./survey { Survey, Trial }
-import ./tree
 import ./timeline { Change }
+import ./tree
 
 pub fn timeline_entry(layout: Layout, tick: Size, change: Change) -> Text {
   what = match change {
