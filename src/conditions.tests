@@ -1,7 +1,6 @@
+import ./helpers { usual }
 import ./layout
 import ./simulator
-
-const usual = Conditions { loss: 10, repeat: 10, delay: 5, hello: 3, timeout: 60, seed: 1 }
 
 fn links(count: Size, loss: Percent) -> List<Percent> { List.filled(count, loss) }
 

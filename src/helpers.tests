@@ -1,9 +1,25 @@
-// Small networks, driven by hand, and random layouts.
+// Conditions to run in, small networks that are driven by hand, and random layouts.
 import random
+import ./conditions { Conditions }
 import ./layout { Action, Cable, Event, Layout }
 import ./model
 import ./network { Network }
 import ./switch { Id, Settings }
+
+// The command's defaults.
+pub const usual = Conditions { loss: 10, repeat: 10, delay: 5, hello: 3, timeout: 60, seed: 1 }
+
+// Every message arrives once, at the next tick.
+pub const clean = Conditions { loss: 0, repeat: 0, delay: 1, hello: 2, timeout: 10, seed: 1 }
+
+// Here a cut is noticed in the same tick, so one complete tree can give way to another.
+pub const hasty = Conditions { ..clean, hello: 1, timeout: 1 }
+
+// Many messages are lost, repeated or overtaken, but the timers can stand it.
+pub const stormy = Conditions { loss: 30, repeat: 30, delay: 12, hello: 2, timeout: 60, seed: 1 }
+
+// The same faults in a shorter run, for tests that make many.
+pub const short_storm = Conditions { ..stormy, delay: 6, hello: 1, timeout: 25 }
 
 const brisk = Settings { hello: 1, timeout: 6, max_age: 3 }
 

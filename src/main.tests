@@ -1,5 +1,6 @@
 // These tests run the real main on a simulated machine.
 import server/scenarios { CommandResult, run_command, start_command }
+import ./helpers { clean }
 
 const farm: Str = embed "../layouts/farm.txt"
 const farm_report: Str = embed "../test/farm.out"
@@ -334,9 +335,8 @@ test "if the plain run doesn't settle, a survey prints just what that would" wit
 }
 
 test "a trial that doesn't settle makes the exit code 1, whatever the others cut off" {
-  conditions = Conditions { loss: 0, repeat: 0, delay: 1, hello: 2, timeout: 10, seed: 1 }
   plan = layout.parse(each("switch 1 2\nlink 1 2\nlink 1 2", "switch 1 2\nlink 1 2", "switch 1 2"))
-  var found = survey.run(plan, conditions) else panic("it didn't settle")
+  var found = survey.run(plan, clean) else panic("it didn't settle")
   found.trials[found.trials.size - 1].recovery = none
   expect survey_exit_code(found) == 1
 }

@@ -1,12 +1,10 @@
 import random
 import ./conditions { Conditions }
 import ./failures
-import ./helpers
+import ./helpers { clean }
 import ./model
 import ./simulator { Simulation }
 import ./survey { Recovery }
-
-const clean = Conditions { loss: 0, repeat: 0, delay: 1, hello: 2, timeout: 10, seed: 1 }
 
 test "a survey shows each kind of row, and counts those that cut off a switch or didn't settle" {
   plan = layout.parse("switch 10 9 30\nlink 10 9\nlink 30 9\nlink 9 30")

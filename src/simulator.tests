@@ -1,9 +1,6 @@
-import ./helpers { random_layout, with_random_losses }
+import ./helpers { clean, hasty, random_layout, stormy, usual, with_random_losses }
 import ./model
 import ./timeline { Change }
-
-const clean = Conditions { loss: 0, repeat: 0, delay: 1, hello: 2, timeout: 10, seed: 1 }
-const stormy = Conditions { loss: 30, repeat: 30, delay: 12, hello: 2, timeout: 60, seed: 1 }
 
 fn tree_of(network: Network) -> model.Tree {
   var places = List<model.Place?>(), links = List<Size>()
@@ -42,9 +39,6 @@ fn replay(layout: Layout, conditions: Conditions, ticks: Size, look: fn(Size, Ne
     look(tick, simulation.network)
   }
 }
-
-// Here a cut is noticed in the same tick, so one complete tree can give way to another.
-const hasty = Conditions { ..clean, hello: 1, timeout: 1 }
 
 test "a run settles at the tick since which its final tree has stood complete" (seed: u32) {
   var rng = random.new(seed)
@@ -188,7 +182,7 @@ test "a run doesn't come to rest on the wrong side of a tie, when the right side
   plan = layout.parse("switch 1 2 3 4\nlink 1 2\nlink 1 3\nlink 2 4\nlink 3 4")
   var rested = 0
   for seed in 100..130 {
-    conditions = Conditions { loss: 90, repeat: 10, delay: 5, hello: 3, timeout: 60, seed }
+    conditions = Conditions { ..usual, loss: 90, seed }
     outcome = run(plan, conditions)
     if outcome.verdict is :gave_up { continue }
     expect outcome.verdict is :fragile and tree_of(outcome.network) == model.final_tree(plan)
@@ -222,15 +216,7 @@ test "nor is one whose links keep timing out between hellos" {
 }
 
 test "nor is one that's at rest for now, but whose next hello may be too late" {
-  conditions = Conditions {
-    loss: 0,
-    repeat: 10,
-    delay: 5,
-    hello: each(57..=62),
-    timeout: 60,
-    seed: 1,
-  }
-
+  conditions = Conditions { ..usual, loss: 0, hello: each(57..=62) }
   expect run(layout.parse("switch 1 2\nlink 1 2"), conditions).verdict is not :settled(_)
 }
 
@@ -249,7 +235,7 @@ test "whatever the loss and the hello, a run ends within some timeouts per switc
 }
 
 test "each link in use adds to the risk of a timeout, and a spare one doesn't" {
-  conditions = Conditions { loss: 50, repeat: 10, delay: 5, hello: 3, timeout: 60, seed: 1 }
+  conditions = Conditions { ..usual, loss: 50 }
   triangle = layout.parse("switch 1 2 3\nlink 1 2\nlink 2 3\nlink 3 1")
   chain = layout.parse("switch 1 2 3 4\nlink 1 2\nlink 2 3\nlink 3 4")
   expect run(triangle, conditions).verdict is :settled(_)

@@ -1,11 +1,8 @@
 import random
-import ./helpers
+import ./helpers { clean, short_storm }
 import ./layout { Action }
 import ./model
 import ./timeline { Change }
-
-const clean = Conditions { loss: 0, repeat: 0, delay: 1, hello: 2, timeout: 10, seed: 1 }
-const stormy = Conditions { loss: 30, repeat: 30, delay: 6, hello: 1, timeout: 25, seed: 1 }
 
 // The numbers that a survey should give an event, from the trace of a whole run that has it.
 fn recovery_by_rerun(plan: Layout, conditions: Conditions, event: Event) -> Recovery? {
@@ -72,7 +69,7 @@ test "each failure is tried once, as a whole run with that event would go, with 
   set_time_limit(120s)
   var rng = random.new(seed)
   expect_trials_match_reruns(helpers.random_layout(edit rng), Conditions {
-    ..each(clean, stormy),
+    ..each(clean, short_storm),
     seed,
   })
 }
@@ -84,7 +81,7 @@ test "that holds too if spare links have their own losses, which a trial may not
   var rng = random.new(seed)
   var plan = helpers.with_random_losses(helpers.random_layout(edit rng), edit rng)
   for link in model.final_tree(plan).links { plan.cables[link].loss = 0 }
-  expect_trials_match_reruns(plan, Conditions { ..stormy, seed })
+  expect_trials_match_reruns(plan, Conditions { ..short_storm, seed })
 }
 
 fn expect_trials_match_reruns(plan: Layout, conditions: Conditions) {
