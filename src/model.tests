@@ -75,18 +75,28 @@ pub fn final_tree(layout: Layout) -> Tree {
   Tree { places, links: links.sorted() }
 }
 
-// The switches that one more event leaves with a root other than the lowest survivor of their old
-// group, in rising order.
-pub fn cut_off(layout: Layout, event: Event) -> List<Size> {
+// Each switch that lives through one more event, in rising order, with its hub: the lowest survivor
+// of its old group. The switches of a group have the same root, and a dead switch has no place.
+pub fn hubs(layout: Layout, event: Event) -> Map<Size, Size> {
   before = final_tree(layout).places
-  after = final_tree(Layout { ..layout, events: layout.events + [event] }).places
+  after = places_after(layout, event)
   nodes = List.filled_by(layout.ids.size, node => Size(node))
   living = nodes.filter(node => after[node] is not none).sorted_by(node => layout.ids[node])
-  living.filter(node => {
+  Map.of(living, node => {
     hub = living.first_where(other => before[other]?.root == before[node]?.root)
       else panic("it's in its own group")
-    after[node]?.root != layout.ids[hub]
+    (node, hub)
   })
+}
+
+// The switches that one more event leaves with a root other than their hubs, in rising order.
+pub fn cut_off(layout: Layout, event: Event) -> List<Size> {
+  after = places_after(layout, event)
+  hubs(layout, event).filter((node, hub) => after[node]?.root != layout.ids[hub]).keys()
+}
+
+fn places_after(layout: Layout, event: Event) -> List<Place?> {
+  final_tree(Layout { ..layout, events: layout.events + [event] }).places
 }
 
 data Way { link: Size, from: Size, to: Size, cost: Int }

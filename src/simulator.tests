@@ -1,6 +1,6 @@
 import ./helpers { clean, hasty, random_layout, stormy, usual, with_random_losses }
 import ./model
-import ./timeline { Change }
+import ./traces { TraceReader }
 
 fn tree_of(network: Network) -> model.Tree {
   var places = List<model.Place?>(), links = List<Size>()
@@ -70,38 +70,28 @@ test "a run that's ended can go on to one more event, as if its layout had had i
 }
 
 test "a trace never shows a loop, and ends at the model's tree" (seed: u32) {
-  var rng = random.new(seed), in_use = List<Size>()
+  var rng = random.new(seed)
   plan = random_layout(edit rng)
-  _ = run(plan, Conditions { ..stormy, seed }, is_traced: true, notice: (_, change) => {
-    if change is :link_in_use(link) { in_use.push(link) }
-    if change is :link_out_of_use(link) { in_use.retain(other => other != link) }
-    pairs = in_use.map(link => (plan.cables[link].first, plan.cables[link].second))
-    expect not model.has_loop(plan.ids.size, pairs)
-  })
+  var reader = TraceReader(plan, Conditions { ..stormy, seed })
+  while reader.read_next() {
+    expect not model.has_loop(plan.ids.size, reader.pairs_in_use())
+  }
 
-  expect in_use.sorted() == model.final_tree(plan).links
+  expect reader.links_in_use.sorted() == model.final_tree(plan).links
 }
 
 test "a trace tells every living switch's root and every link in use, at every tick" (seed: u32) {
-  var rng = random.new(seed), changes = Deque<(Size, Change)>()
+  var rng = random.new(seed)
   plan = random_layout(edit rng)
   conditions = Conditions { ..each(clean, stormy, hasty), seed }
-  outcome = run(plan, conditions, (tick, change) => changes.push_back((tick, change)), true)
-
-  var roots = copy plan.ids, is_in_use = List.filled(plan.cables.size, false)
-  replay(plan, conditions, outcome.ticks, (now, network) => {
-    while changes.first() is some((tick, change)) and tick == now {
-      if change is :new_root(node, root) { roots[node] = root }
-      if change is :link_in_use(link) { is_in_use[link] = true }
-      if change is :link_out_of_use(link) { is_in_use[link] = false }
-      changes.pop_front()
-    }
-
+  var reader = TraceReader(plan, conditions)
+  replay(plan, conditions, reader.outcome.ticks, (now, network) => {
+    reader.read_tick(now)
     for at, node in network.nodes {
-      expect not node.is_up or roots[at] == node.switch.route.rank.root
+      expect not node.is_up or reader.roots[at] == node.switch.route.rank.root
     }
 
-    for link in 0..is_in_use.size { expect is_in_use[link] == network.carries_traffic(link) }
+    expect reader.links_in_use.sorted() == tree_of(network).links
   })
 }
 

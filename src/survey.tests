@@ -2,40 +2,20 @@ import random
 import ./helpers { clean, short_storm }
 import ./layout { Action }
 import ./model
-import ./timeline { Change }
+import ./traces { TraceReader }
 
 // The numbers that a survey should give an event, from the trace of a whole run that has it.
 fn recovery_by_rerun(plan: Layout, conditions: Conditions, event: Event) -> Recovery? {
-  with_event = Layout { ..plan, events: plan.events + [event] }
-  var changes = Deque<(Size, Change)>()
-  outcome =
-    simulator.run(with_event, conditions, (tick, change) => changes.push_back((tick, change)), true)
-  if outcome.verdict is not :settled(_) { return none }
+  var reader = TraceReader(Layout { ..plan, events: plan.events + [event] }, conditions)
+  if reader.outcome.verdict is not :settled(_) { return none }
 
-  // The model gives the switches of a group the same root, and a dead switch no place.
-  before = model.final_tree(plan).places
-  after = model.final_tree(with_event).places
-  var hubs = Map<Size, Size>()
-  nodes = List.filled_by(plan.ids.size, node => Size(node))
-  living = nodes.filter(node => after[node] is not none)
-  for node in living {
-    hub = living
-        .filter(other => before[other]?.root == before[node]?.root)
-        .min_by(other => plan.ids[other])
-      else panic("it's in its own group")
-    if after[node]?.root == after[hub]?.root { hubs[node] = hub }
-  }
-
-  var in_use = List<Size>(), outages = Map<Size, Int>()
-  for now in 1..=outcome.ticks {
-    while changes.first() is some((tick, change)) and tick == now {
-      if change is :link_in_use(link) { in_use.push(link) }
-      if change is :link_out_of_use(link) { in_use.retain(other => other != link) }
-      changes.pop_front()
-    }
-
+  cut_off = model.cut_off(plan, event)
+  var hubs = model.hubs(plan, event), outages = Map<Size, Int>()
+  hubs.retain((node, _) => not cut_off.has(node))
+  for now in 1..=reader.outcome.ticks {
+    reader.read_tick(now)
     if now < event.tick { continue }
-    pairs = in_use.map(link => (plan.cables[link].first, plan.cables[link].second))
+    pairs = reader.pairs_in_use()
     expect not model.has_loop(plan.ids.size, pairs)
     for node, hub in hubs {
       if not model.reach(hub, pairs).has(node) { outages.increment(node) }
