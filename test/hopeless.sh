@@ -2,36 +2,18 @@
 # Runs large sites whose needed tree wouldn't last. Each is told so within a second or two, but would
 # take up to a minute if it were given time for every switch.
 set -eu
+. "$(dirname "$0")/helpers.sh"
 
-# Prints a square grid with this side. The second argument is an awk expression for the end of each
-# line that links a switch to the one on its left, and the third is for the one above it.
-grid() {
-  awk "BEGIN {
-    side = $1
-    for (id = 0; id < side * side; id++) {
-      print \"switch\", id
-      if (id % side > 0) print \"link\", id, id - 1, $2
-      if (id >= side) print \"link\", id, id - side, $3
-    }
-  }"
-}
-
-expect_not_settled() {
-  code=0
-  timeout 15 "$PROGRAM" "$@" > out || code=$?
-  [ "$code" = 1 ] || { echo "$*: expected exit code 1, but got $code"; exit 1; }
-}
-
-grid 32 '""' '""' > plain
-expect_not_settled plain --hello 100
+grid 32 > plain
+expect_exit 1 timeout 15 "$PROGRAM" plain --hello 100
 grep -q '^NOT SETTLED after 660 ticks' out
 
 grid 32 '"loss 0"' '(id % 2 ? "loss 80" : "loss 0")' > radio
-expect_not_settled radio
+expect_exit 1 timeout 15 "$PROGRAM" radio
 grep -q '^NOT SETTLED after 660 ticks' out
 
 grid 10 '(id >= side ? "cost 19 loss 100" : "loss 0")' '"loss 0"' > dead_spares
-expect_not_settled dead_spares --survey
+expect_exit 1 timeout 15 "$PROGRAM" dead_spares --survey
 
 # A dead spare is needed after any failure but the cut of one, or a crash in the bottom row.
 awk 'function row(name, rest) { printf "%-9s  %s\n", name, rest }
