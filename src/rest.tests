@@ -22,7 +22,7 @@ test "a complete tree isn't at rest while a port still forwards to a dead leaf" 
   expect is_at_rest(network) and forwarding_ends(network, 0) == 0
 }
 
-test "nor while an old message is in flight" {
+test "a complete tree isn't at rest while an old message is in flight" {
   var network = network_of(2, [(0, 1)])
   network.send(0, 1, [0])
   for round in 0..5 {

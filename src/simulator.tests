@@ -1,8 +1,8 @@
-import ./helpers { clean, hasty, random_layout, stormy, usual, with_random_losses }
+import ./helpers { clean, hasty, random_layout, stormy }
 import ./model
 import ./traces { TraceReader }
 
-fn tree_of(network: Network) -> model.Tree {
+pub fn tree_of(network: Network) -> model.Tree {
   var places = List<model.Place?>(), links = List<Size>()
   for node in network.nodes {
     rank = node.switch.route.rank
@@ -16,7 +16,7 @@ fn tree_of(network: Network) -> model.Tree {
   model.Tree { places, links }
 }
 
-fn expect_right_tree(layout: Layout, conditions: Conditions) {
+pub fn expect_right_tree(layout: Layout, conditions: Conditions) {
   outcome = run(layout, conditions)
   expect outcome.verdict is :settled(_)
   expect tree_of(outcome.network) == model.final_tree(layout)
@@ -28,7 +28,7 @@ test "any layout settles on the model's tree, after any events" (seed: u32) {
 }
 
 // Repeats a run's first ticks, and shows the network at the end of each.
-fn replay(layout: Layout, conditions: Conditions, ticks: Size, look: fn(Size, Network)) {
+pub fn replay(layout: Layout, conditions: Conditions, ticks: Size, look: fn(Size, Network)) {
   var simulation = Simulation(layout, conditions)
   for tick in 1..=ticks {
     for event in layout.events {
@@ -38,20 +38,6 @@ fn replay(layout: Layout, conditions: Conditions, ticks: Size, look: fn(Size, Ne
     simulation.step()
     look(tick, simulation.network)
   }
-}
-
-test "a run settles at the tick since which its final tree has stood complete" (seed: u32) {
-  var rng = random.new(seed)
-  plan = random_layout(edit rng)
-  conditions = Conditions { ..each(clean, stormy, hasty), seed }
-  outcome = run(plan, conditions)
-  final_tree = model.final_tree(plan)
-  var since = 1
-  replay(plan, conditions, outcome.ticks, (tick, network) => {
-    if tree_of(network) != final_tree or not tree.is_complete(network) { since = tick + 1 }
-  })
-
-  expect outcome.verdict == :settled(since)
 }
 
 test "a run that's ended can go on to one more event, as if its layout had had it" (seed: u32) {
@@ -128,7 +114,7 @@ test "there's no loop at any tick when a flickering link keeps old agreements" (
 }
 
 // Every switch is linked to every other, and the root dies at tick 100.
-fn doomed_mesh(size: Size) -> Layout {
+pub fn doomed_mesh(size: Size) -> Layout {
   var text = ""
   for first in 1..=size {
     text.add("switch {first}\n")
@@ -140,11 +126,6 @@ fn doomed_mesh(size: Size) -> Layout {
 
 test "word of a dead root ages out of a mesh, in which every survivor repeats it" {
   expect_right_tree(doomed_mesh(6), Conditions { ..each(clean, stormy), seed: each(0..10) })
-}
-
-test "a run waits for a large mesh in which heavy loss slows that down" {
-  set_time_limit(120s)
-  expect_right_tree(doomed_mesh(64), Conditions { ..clean, loss: 80, hello: 1, timeout: 76 })
 }
 
 test "word of a dead root is gone in the proved time, even if most messages are lost" (seed: u32) {
@@ -166,70 +147,6 @@ test "the age limit lets word reach the far end of a chain" {
   var text = "switch 0\n"
   for id in 1..40 { text.add("switch {id}\nlink {id - 1} {id}\n") }
   expect_right_tree(layout.parse(text), each(clean, stormy))
-}
-
-test "a run doesn't come to rest on the wrong side of a tie, when the right side goes unheard" {
-  plan = layout.parse("switch 1 2 3 4\nlink 1 2\nlink 1 3\nlink 2 4\nlink 3 4")
-  var rested = 0
-  for seed in 100..130 {
-    conditions = Conditions { ..usual, loss: 90, seed }
-    outcome = run(plan, conditions)
-    if outcome.verdict is :gave_up { continue }
-    expect outcome.verdict is :fragile and tree_of(outcome.network) == model.final_tree(plan)
-    rested += 1
-  }
-
-  expect rested > 0
-}
-
-test "a run goes on while a change of age is still on its way down a complete tree" {
-  // Switch 3 goes from two hops to one at the same cost, so no rank below it changes.
-  var text = "switch 1 2 3\nlink 1 2\nlink 2 3\nlink 1 3 cost 2\nat 1 cut 1 3\nat 99 mend 1 3\n"
-  for id in 4..=40 { text.add("switch {id}\nlink {id - 1} {id}\n") }
-  outcome = run(layout.parse(text), clean)
-  :settled(since) = outcome.verdict else panic("it didn't settle")
-  expect outcome.ticks > since + settling_time(clean)
-  expect outcome.network.nodes[39].switch.route.age == 38
-}
-
-test "a network that loses every message isn't called settled" {
-  outcome = run(layout.parse("switch 1 2\nlink 1 2"), Conditions { ..clean, loss: 100 })
-  expect outcome.verdict is :gave_up and outcome.counts.lost == outcome.counts.sent
-}
-
-test "nor is one whose links keep timing out between hellos" {
-  conditions = Conditions { ..clean, hello: 20, timeout: 10 }
-  var changes = List<Change>()
-  outcome =
-    run(layout.parse("switch 1 2\nlink 1 2"), conditions, (_, change) => changes.push(change))
-  expect outcome.verdict is :gave_up and changes.has(:tree_complete)
-}
-
-test "nor is one that's at rest for now, but whose next hello may be too late" {
-  conditions = Conditions { ..usual, loss: 0, hello: each(57..=62) }
-  expect run(layout.parse("switch 1 2\nlink 1 2"), conditions).verdict is not :settled(_)
-}
-
-test "a run doesn't wait for hellos that are far too slow to keep a link up" {
-  conditions = Conditions { ..clean, hello: 100_000 }
-  outcome = run(layout.parse("switch 1 2\nlink 1 2"), conditions)
-  expect outcome.verdict is :gave_up and outcome.ticks < 1000
-}
-
-test "whatever the loss and the hello, a run ends within some timeouts per switch" (seed: u32) {
-  var rng = random.new(seed)
-  plan = random_layout(edit rng)
-  conditions = Conditions { ..clean, loss: rng.between(0, 100), hello: rng.between(1, 500), seed }
-  waited = run(plan, conditions).ticks - (plan.events.last()?.tick else 0)
-  expect waited <= (4 * plan.ids.size + 11) * (conditions.delay + conditions.timeout + 1)
-}
-
-test "each link in use adds to the risk of a timeout, and a spare one doesn't" {
-  conditions = Conditions { ..usual, loss: 50 }
-  triangle = layout.parse("switch 1 2 3\nlink 1 2\nlink 2 3\nlink 3 1")
-  chain = layout.parse("switch 1 2 3 4\nlink 1 2\nlink 2 3\nlink 3 4")
-  expect run(triangle, conditions).verdict is :settled(_)
-  expect run(chain, conditions).verdict is :fragile
 }
 
 test "a settled network that's run on keeps its tree, whatever its timers are" (seed: u32) {
@@ -310,79 +227,4 @@ test "the same loss on every link goes as that loss for the run does" (seed: u32
   expected = run(plan, Conditions { ..conditions, loss })
   expect outcome.verdict == expected.verdict and outcome.ticks == expected.ticks
   expect outcome.counts == expected.counts and outcome.network.nodes == expected.network.nodes
-}
-
-test "a layout with losses settles on the model's tree, just if that tree's links would last" (
-  seed: u32,
-) {
-  var rng = random.new(seed)
-  plan = with_random_losses(random_layout(edit rng), edit rng)
-  conditions = Conditions { ..each(clean, stormy), seed }
-  final_tree = model.final_tree(plan)
-  losses = final_tree.links.map(link => plan.cables[link].loss else conditions.loss)
-  outcome = run(plan, conditions)
-  expect (outcome.verdict is :settled(_)) == conditions.can_sustain(losses)
-  if outcome.verdict is not :gave_up { expect tree_of(outcome.network) == final_tree }
-}
-
-test "a run isn't given up for lossy links that are only in use while stale word ages out" {
-  // Once the root is dead, the tree is a star of cables round switch 2. The rest are radio hops.
-  var plan = doomed_mesh(32)
-  for edit cable in plan.cables {
-    if cable.second > 1 { cable.loss = 80 }
-  }
-
-  expect_right_tree(plan, Conditions { ..clean, hello: 1, timeout: 20, seed: each(1..4) })
-}
-
-test "a run whose needed tree wouldn't last is given up with no wait for each switch" {
-  (text, conditions) = each(
-    ("switch 1 2 3\nlink 1 2\nlink 2 3 loss 100", clean),
-    ("switch 1 2 3\nlink 1 2\nlink 2 3", Conditions { ..clean, loss: 100 }),
-    ("switch 1 2 3\nlink 1 2\nlink 2 3", Conditions { ..clean, hello: 200 }),
-  )
-  outcome = run(layout.parse(text), conditions)
-  expect outcome.verdict is :gave_up and outcome.ticks == 10 * (1 + 10 + 1)
-}
-
-test "a tree that's complete just then is given its time" {
-  plan = layout.parse("switch 1 2 3\nlink 1 2\nlink 2 3")
-  var changes = List<(Size, Change)>()
-  outcome =
-    run(plan, Conditions { ..clean, hello: 100 }, (tick, change) => changes.push((tick, change)))
-  expect changes.last_items(2) == [(117, :tree_complete), (125, :tree_broken)]
-  expect outcome.verdict is :gave_up and outcome.ticks == 125
-}
-
-test "if the model's tree wouldn't last, a run ends at its deadline or sooner at rest" (seed: u32) {
-  var rng = random.new(seed)
-  plan = with_random_losses(random_layout(edit rng), edit rng)
-  conditions = Conditions {
-    loss: each(0, rng.between(0, 100)),
-    repeat: 20,
-    delay: rng.between(1, 6),
-    hello: rng.between(1, 12),
-    timeout: rng.between(1, 20),
-    seed,
-  }
-
-  losses = model.final_tree(plan).links.map(link => plan.cables[link].loss else conditions.loss)
-  outcome = run(plan, conditions)
-  expect (outcome.verdict is :settled(_)) == conditions.can_sustain(losses)
-  if outcome.verdict is :settled(_) { return }
-
-  // A tree that's complete at the deadline has until it breaks, or has stood for one settling time.
-  settling = conditions.delay + conditions.timeout + 1
-  last_event_at = plan.events.last()?.tick else 0
-  deadline = last_event_at + 10 * settling
-  var since = last_event_at, end: Int? = none
-  replay(plan, conditions, deadline + settling, (tick, network) => {
-    is_complete = tree.is_complete(network)
-    if not is_complete { since = max(since, tick + 1) }
-    if end is none and (not is_complete or tick >= since + settling) {
-      if tick >= deadline or (is_complete and rest.is_at_rest(network)) { end = tick }
-    }
-  })
-
-  expect outcome.ticks == end
 }

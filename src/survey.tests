@@ -54,7 +54,7 @@ test "each failure is tried once, as a whole run with that event would go, with 
   })
 }
 
-test "that holds too if spare links have their own losses, which a trial may not stand" (
+test "each trial goes as a whole run would, even if it needs a spare link that loses too much" (
   seed: u32,
 ) {
   set_time_limit(120s)
