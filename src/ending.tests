@@ -1,9 +1,15 @@
 import random
 import ./helpers { clean, hasty, random_layout, stormy, usual, with_random_losses }
+import ./layout { Layout }
 import ./model
 import ./simulator { doomed_mesh, expect_right_tree, replay, run, tree_of }
 import ./timeline { Change }
 import ./tree
+
+fn would_model_tree_last(plan: Layout, conditions: Conditions) -> Bool {
+  losses = model.final_tree(plan).links.map(link => plan.cables[link].loss else conditions.loss)
+  conditions.can_sustain(losses)
+}
 
 // Which runs are called settled
 
@@ -78,60 +84,26 @@ test "a layout with losses settles on the model's tree, just if that tree's link
   plan = with_random_losses(random_layout(edit rng), edit rng)
   conditions = Conditions { ..each(clean, stormy), seed }
   final_tree = model.final_tree(plan)
-  losses = final_tree.links.map(link => plan.cables[link].loss else conditions.loss)
   outcome = run(plan, conditions)
-  expect (outcome.verdict is :settled(_)) == conditions.can_sustain(losses)
+  expect (outcome.verdict is :settled(_)) == would_model_tree_last(plan, conditions)
   if outcome.verdict is not :gave_up { expect tree_of(outcome.network) == final_tree }
 }
 
 // When a run is given up
 
-test "a run whose needed tree wouldn't last is given up with no wait for each switch" {
-  (text, conditions) = each(
-    ("switch 1 2 3\nlink 1 2\nlink 2 3 loss 100", clean),
-    ("switch 1 2 3\nlink 1 2\nlink 2 3", Conditions { ..clean, loss: 100 }),
-    ("switch 1 2 3\nlink 1 2\nlink 2 3", Conditions { ..clean, hello: 200 }),
-  )
-  outcome = run(layout.parse(text), conditions)
-  expect outcome.verdict is :gave_up and outcome.ticks == 10 * (1 + 10 + 1)
-}
-
-test "a run doesn't wait for hellos that are far too slow to keep a link up" {
-  conditions = Conditions { ..clean, hello: 100_000 }
-  outcome = run(layout.parse("switch 1 2\nlink 1 2"), conditions)
-  expect outcome.verdict is :gave_up and outcome.ticks < 1000
-}
-
-test "a tree that's complete at the deadline is given its time" {
-  plan = layout.parse("switch 1 2 3\nlink 1 2\nlink 2 3")
-  var changes = List<(Size, Change)>()
-  outcome =
-    run(plan, Conditions { ..clean, hello: 100 }, (tick, change) => changes.push((tick, change)))
-  expect changes.last_items(2) == [(117, :tree_complete), (125, :tree_broken)]
-  expect outcome.verdict is :gave_up and outcome.ticks == 125
-}
-
-test "if the model's tree wouldn't last, a run ends at its deadline or sooner at rest" (seed: u32) {
-  var rng = random.new(seed)
-  plan = with_random_losses(random_layout(edit rng), edit rng)
-  conditions = Conditions {
-    loss: each(0, rng.between(0, 100)),
-    repeat: 20,
-    delay: rng.between(1, 6),
-    hello: rng.between(1, 12),
-    timeout: rng.between(1, 20),
-    seed,
-  }
-
-  losses = model.final_tree(plan).links.map(link => plan.cables[link].loss else conditions.loss)
+// This states the rule, and the tests below are cases of it. A run's deadline is ten settling times
+// after its last event, with more for each switch if the model's tree would last. It ends sooner if
+// it comes to rest. A tree that's complete at the deadline has until it breaks, or has stood for
+// one settling time.
+fn expect_ends_on_time(plan: Layout, conditions: Conditions) {
+  would_last = would_model_tree_last(plan, conditions)
   outcome = run(plan, conditions)
-  expect (outcome.verdict is :settled(_)) == conditions.can_sustain(losses)
-  if outcome.verdict is :settled(_) { return }
+  expect (outcome.verdict is :settled(_)) == would_last
 
-  // A tree that's complete at the deadline has until it breaks, or has stood for one settling time.
   settling = conditions.delay + conditions.timeout + 1
+  per_switch = if would_last { 4 * (conditions.delay + conditions.timeout) } else { 0 }
   last_event_at = plan.events.last()?.tick else 0
-  deadline = last_event_at + 10 * settling
+  deadline = last_event_at + 10 * settling + plan.ids.size * per_switch
   var since = last_event_at, end: Int? = none
   replay(plan, conditions, deadline + settling, (tick, network) => {
     is_complete = tree.is_complete(network)
@@ -144,12 +116,46 @@ test "if the model's tree wouldn't last, a run ends at its deadline or sooner at
   expect outcome.ticks == end
 }
 
-test "whatever the loss and the hello, a run ends within some timeouts per switch" (seed: u32) {
+test "a run whose needed tree wouldn't last is given up with no wait for each switch" {
+  (text, conditions) = each(
+    ("switch 1 2 3\nlink 1 2\nlink 2 3 loss 100", clean),
+    ("switch 1 2 3\nlink 1 2\nlink 2 3", Conditions { ..clean, loss: 100 }),
+    ("switch 1 2 3\nlink 1 2\nlink 2 3", Conditions { ..clean, hello: 200 }),
+    ("switch 1 2\nlink 1 2", Conditions { ..clean, hello: 100_000 }),
+  )
+  outcome = run(layout.parse(text), conditions)
+  expect outcome.verdict is :gave_up and outcome.ticks == 10 * (1 + 10 + 1)
+}
+
+test "a tree that's complete at the deadline is given its time" {
+  plan = layout.parse("switch 1 2 3\nlink 1 2\nlink 2 3")
+  var changes = List<(Size, Change)>()
+  outcome =
+    run(plan, Conditions { ..clean, hello: 100 }, (tick, change) => changes.push((tick, change)))
+  expect changes.last_items(2) == [(117, :tree_complete), (125, :tree_broken)]
+  expect outcome.verdict is :gave_up and outcome.ticks == 125
+}
+
+test "whatever the losses and the timers, a run ends at rest or at its deadline" (seed: u32) {
+  var rng = random.new(seed)
+  plan = with_random_losses(random_layout(edit rng), edit rng)
+  conditions = Conditions {
+    loss: each(0, rng.between(0, 100)),
+    repeat: 20,
+    delay: rng.between(1, 6),
+    hello: rng.between(1, 12),
+    timeout: rng.between(1, 20),
+    seed,
+  }
+
+  expect_ends_on_time(plan, conditions)
+}
+
+test "even with very slow hellos, a run ends at rest or at its deadline" (seed: u32) {
   var rng = random.new(seed)
   plan = random_layout(edit rng)
   conditions = Conditions { ..clean, loss: rng.between(0, 100), hello: rng.between(1, 500), seed }
-  waited = run(plan, conditions).ticks - (plan.events.last()?.tick else 0)
-  expect waited <= (4 * plan.ids.size + 11) * (conditions.delay + conditions.timeout + 1)
+  expect_ends_on_time(plan, conditions)
 }
 
 test "a run waits while word of a dead root ages out of a large mesh with heavy loss" {

@@ -94,24 +94,22 @@ test "a trial that gives up, or whose tree wouldn't last, tells only whom it cut
 expect tick_after(4_294_967_294) == 4_294_967_295
 expect tick_after(4_294_967_295) fails Error { .. }
 
-test "a survey is refused without a run only if that's sure to end too late" {
-  // This run ends 12 ticks after its event, so 4,294,967,282 is the last that leaves a tick over.
-  pair = "switch 1 2\nlink 1 2\n"
-  expect run(layout.parse("{pair}at 50 mend 1 2"), clean)?.tick == 50 + 13
-  expect not is_sure_to_end_too_late(layout.parse("{pair}at 4294967282 mend 1 2"), clean)
+// A survey is sure to be too late if its last event's tick plus `delay + timeout + 1` is 2^32 - 1
+// or more. Here that adds 12, so 4,294,967,282 is the last tick that leaves one over.
+test "a survey is refused without a run from just the tick that's too late, whatever the losses" {
+  expect run(layout.parse("switch 1 2\nlink 1 2\nat 50 mend 1 2"), clean)?.tick == 50 + 13
 
-  late = layout.parse("{pair}at 4294967283 mend 1 2")
-  expect run(late, clean) fails Error { .. }
-  expect run(late, Conditions { ..clean, loss: 100 }) fails Error { .. }
-}
-
-test "that refusal doesn't depend on the links' own losses" {
-  late = "at 4294967283 restart 1"
-  cable = layout.parse("switch 1 2\nlink 1 2 loss 0\n{late}")
-  expect run(cable, Conditions { ..clean, loss: 100 }) fails Error { .. }
-
-  radio = layout.parse("switch 1 2\nlink 1 2 loss 100\nlink 1 2 cost 5\n{late}")
-  expect run(radio, clean) fails Error { .. }
+  (links, action, loss) = each(
+    ("link 1 2", "mend 1 2", 0),
+    ("link 1 2", "mend 1 2", 100),
+    ("link 1 2 loss 0", "restart 1", 100),
+    ("link 1 2 loss 100\nlink 1 2 cost 5", "restart 1", 0),
+  )
+  conditions = Conditions { ..clean, loss }
+  in_time = layout.parse("switch 1 2\n{links}\nat 4294967282 {action}")
+  late = layout.parse("switch 1 2\n{links}\nat 4294967283 {action}")
+  expect not is_sure_to_end_too_late(in_time, conditions)
+  expect run(late, conditions) fails Error { .. }
 }
 
 // Making the run, or judging whether its tree would last, would take this past its time limit.
