@@ -4,7 +4,33 @@ import ./helpers { clean }
 
 const farm: Str = embed "../layouts/farm.txt"
 const farm_report: Str = embed "../test/farm.out"
-const faultless = "--loss 0 --repeat 0 --delay 1 --timeout 10"
+
+// Every message arrives once, at the next tick.
+const faultless = "--loss 0 --repeat 0 --delay 1"
+
+// Five switches in a ring, with a costly spare link across it.
+const ring = """
+  switch 1 2 3 4 5
+  link 1 2 cost 4
+  link 2 3 cost 4
+  link 3 4 cost 4
+  link 4 5 cost 4
+  link 5 1 cost 4
+  link 2 5 cost 19
+
+  """
+
+// Gives a loss to every link of the ring, or only to those that are named by their ends.
+fn ring_with_loss(loss: Percent, only_on: List<Text> = []) -> Text {
+  var text = ""
+  for line in ring.lines() {
+    is_named = only_on.any(ends => line.starts_with("link {ends} "))
+    is_lossy = if only_on.is_empty() { line.starts_with("link") } else { is_named }
+    text.add(if is_lossy { "{line} loss {loss}\n" } else { "{line}\n" })
+  }
+
+  text
+}
 
 fn with_tool(scene: fn()) {
   scenarios.run(main, autostart: false, files: [("farm", farm)], scene)
@@ -36,7 +62,7 @@ test "the tree comes back after random crashes" with scenarios {
   })
 }
 
-test "shows blocked links, parallel cables and separate trees" with scenarios {
+test "a report shows blocked links, parallel cables and separate trees" with scenarios {
   input = """
     switch 7 3 9
     link 3 7
@@ -48,7 +74,7 @@ test "shows blocked links, parallel cables and separate trees" with scenarios {
     at 41 mend 3 7 cable 3
     """
   with_tool(() => {
-    result = run_command("- {faultless}", input: input)
+    result = run_command("- {faultless} --timeout 10", input: input)
     expect result.exit_code == 0 and result.stdout.ends_with(", as 2 separate trees.\n")
     expect result.stdout.contains("tick 41: link 3-7 cable 3 is mended\n")
     expect tables(result.stdout) == """
@@ -68,7 +94,10 @@ test "shows blocked links, parallel cables and separate trees" with scenarios {
 
 test "a trace shows each change of a root or a link" with scenarios {
   with_tool(() => {
-    result = run_command("- --trace {faultless}", input: "switch 1 2\nlink 1 2\nat 20 crash 1")
+    result = run_command(
+      "- --trace {faultless} --timeout 10",
+      input: "switch 1 2\nlink 1 2\nat 20 crash 1",
+    )
     expect result.stdout.cut_text("\n\n").0 == """
       tick 2: switch 2 takes 1 as root
       tick 4: link 1-2 starts carrying traffic
@@ -85,7 +114,7 @@ test "a trace shows each change of a root or a link" with scenarios {
 test "a trace shows the root of a switch that comes back" with scenarios {
   input = "switch 1 2\nlink 1 2\nat 20 crash 2\nat 30 crash 1\nat 40 restart 2"
   with_tool(() => {
-    expect run_command("- --trace {faultless}", input: input).stdout
+    expect run_command("- --trace {faultless} --timeout 10", input: input).stdout
       .contains("tick 40: switch 2 restarts\ntick 40: switch 2 takes 2 as root\n")
   })
 }
@@ -98,7 +127,7 @@ test "a network settles no earlier than the tree that's shown came to be" with s
   })
 }
 
-test "says so if no switch is left" with scenarios {
+test "a report says so if no switch is left" with scenarios {
   with_tool(() => {
     expect run_command("-", input: "switch 1\nat 5 crash 1").stdout
       .ends_with("Every switch is down.\n")
@@ -113,7 +142,8 @@ test "a network that doesn't settle exits with 1" with scenarios {
   })
 }
 
-test "so does one whose tree wouldn't last" with scenarios {
+test "a network whose tree wouldn't last exits with 1, and is advised to change its timers"
+    with scenarios {
   with_tool(() => {
     result =
       run_command(each("- --hello 62 --loss 0", "- --loss 80"), input: "switch 1 2\nlink 1 2")
@@ -152,7 +182,7 @@ test "a survey lists the worst failures first, and exits with 4 if one cuts off 
     with scenarios {
   input = "switch 1 2 3 4 5 6\nlink 1 2\nlink 2 3\nlink 3 4\nlink 4 1\nlink 3 5\nlink 5 6"
   with_tool(() => {
-    result = run_command("- --survey --loss 0 --repeat 0 --delay 1", input: input)
+    result = run_command("- --survey {faultless}", input: input)
     expect result.exit_code == 4 and result.stdout == """
       Settled at tick 7, as one tree.
       Each failure is tried alone, at tick 70.
@@ -178,15 +208,7 @@ test "a survey lists the worst failures first, and exits with 4 if one cuts off 
 }
 
 test "a survey exits with 0 if the site survives every failure" with scenarios {
-  input = """
-    switch 1 2 3 4 5
-    link 1 2 cost 4
-    link 2 3 cost 4
-    link 3 4 cost 4
-    link 4 5 cost 4
-    link 5 1 cost 4
-    link 2 5 cost 19
-    """
+  input = ring
   with_tool(() => {
     result = run_command("- --survey --seed 7", input: input)
     expect result.exit_code == 0 and result.stdout == """
@@ -246,7 +268,7 @@ test "a survey names cables as the layout does, and switches in rising order" wi
     link 20 20
     """
   with_tool(() => {
-    result = run_command("- --survey {faultless}", input: input)
+    result = run_command("- --survey {faultless} --timeout 10", input: input)
     expect result.exit_code == 4 and result.stdout == """
       Settled at tick 5, as one tree.
       Each failure is tried alone, at tick 18.
@@ -273,7 +295,7 @@ test "a survey names cables as the layout does, and switches in rising order" wi
 test "a survey of separate trees exits with 4, though nothing is cut off" with scenarios {
   input = "switch 1 2 3 7 8\nlink 1 2\nlink 2 3\nlink 3 1\nlink 7 8\nlink 7 8"
   with_tool(() => {
-    result = run_command("- --survey --loss 0 --repeat 0 --delay 1", input: input)
+    result = run_command("- --survey {faultless}", input: input)
     expect result.exit_code == 4 and result.stdout == """
       Settled at tick 4, as 2 separate trees.
       Each failure is tried alone, at tick 67.
@@ -299,8 +321,8 @@ test "a survey of separate trees exits with 4, though nothing is cut off" with s
 test "a survey with every switch down has nothing to try, and exits with 4" with scenarios {
   input = "switch 1\nat 5 crash 1"
   with_tool(() => {
-    expect run_command("- {faultless}", input: input).exit_code == 0
-    result = run_command("- --survey {faultless}", input: input)
+    expect run_command("- {faultless} --timeout 10", input: input).exit_code == 0
+    result = run_command("- --survey {faultless} --timeout 10", input: input)
     expect result.exit_code == 4 and result.stdout == """
       Every switch is down.
       Each failure is tried alone, at tick 18.
@@ -359,14 +381,7 @@ test "a survey is refused if no tick is left to try its failures at" with scenar
 }
 
 test "a link's own loss lasts through cuts, mends and crashes" with scenarios {
-  input = """
-    switch 1 2 3 4 5
-    link 1 2 cost 4 loss 20
-    link 2 3 cost 4 loss 20
-    link 3 4 cost 4 loss 20
-    link 4 5 cost 4 loss 20
-    link 5 1 cost 4 loss 20
-    link 2 5 cost 19 loss 20
+  input = ring_with_loss(20) + """
     at 100 cut 1 2
     at 200 crash 5
     at 300 restart 5
@@ -441,15 +456,7 @@ test "a link's own loss takes the place of a higher --loss" with scenarios {
 }
 
 test "a link without a loss of its own follows --loss" with scenarios {
-  input = """
-    switch 1 2 3 4 5
-    link 1 2 cost 4
-    link 2 3 cost 4 loss 25
-    link 3 4 cost 4
-    link 4 5 cost 4 loss 25
-    link 5 1 cost 4
-    link 2 5 cost 19
-    """
+  input = ring_with_loss(25, only_on: ["2 3", "4 5"])
   with_tool(() => {
     result = run_command("- --loss 25 --seed 9", input: input)
     expect result.exit_code == 0 and result.stdout == """
@@ -478,17 +485,9 @@ test "a link without a loss of its own follows --loss" with scenarios {
 }
 
 test "a spare link may lose every message" with scenarios {
-  input = """
-    switch 1 2 3 4 5
-    link 1 2 cost 4
-    link 2 3 cost 4
-    link 3 4 cost 4
-    link 4 5 cost 4
-    link 5 1 cost 4
-    link 2 5 cost 19 loss 100
-    """
+  input = ring_with_loss(100, only_on: ["2 5"])
   with_tool(() => {
-    result = run_command("- --loss 0 --repeat 0 --delay 1", input: input)
+    result = run_command("- {faultless}", input: input)
     expect result.exit_code == 0 and result.stdout == """
       tick 5: the tree is complete
 
@@ -522,7 +521,7 @@ test "each of several cables has its own loss" with scenarios {
     link 2 3
     """
   with_tool(() => {
-    result = run_command("- --loss 0 --repeat 0 --delay 1", input: input)
+    result = run_command("- {faultless}", input: input)
     expect result.exit_code == 0 and result.stdout == """
       tick 5: the tree is complete
 
@@ -544,15 +543,7 @@ test "each of several cables has its own loss" with scenarios {
 }
 
 test "a link's own loss applies in a survey" with scenarios {
-  input = """
-    switch 1 2 3 4 5
-    link 1 2 cost 4 loss 30
-    link 2 3 cost 4 loss 30
-    link 3 4 cost 4 loss 30
-    link 4 5 cost 4 loss 30
-    link 5 1 cost 4 loss 30
-    link 2 5 cost 19 loss 30
-    """
+  input = ring_with_loss(30)
   with_tool(() => {
     result = run_command("- --survey --loss 0", input: input)
     expect result.exit_code == 0 and result.stdout == """
@@ -600,7 +591,7 @@ test "a survey shows the failure that leaves only too lossy a link, and exits wi
     with scenarios {
   input = "switch 1 2\nlink 1 2\nlink 1 2 cost 5 loss {each(60, 100)}"
   with_tool(() => {
-    result = run_command("- --survey --loss 0 --repeat 0 --delay 1", input: input)
+    result = run_command("- --survey {faultless}", input: input)
     expect result.exit_code == 1 and result.stdout.cut_text("\n\n").1 == """
       failure          interrupted  outage  cut off
       cut 1 2 cable 1            ?       ?  NOT SETTLED
@@ -642,7 +633,7 @@ test "a trial that doesn't settle still names whom it cuts off, and counts in bo
 test "of the trials that don't settle, those that cut off the most come first" with scenarios {
   input = "switch 1 9 10 3\nlink 1 9\nlink 9 10\nlink 9 3\nlink 3 10 loss 100"
   with_tool(() => {
-    result = run_command("- --survey --loss 0 --repeat 0 --delay 1", input: input)
+    result = run_command("- --survey {faultless}", input: input)
     expect result.exit_code == 1 and result.stdout == """
       Settled at tick 5, as one tree.
       Each failure is tried alone, at tick 68.
@@ -667,7 +658,7 @@ test "a needed link that loses everything is named, in place of advice about tim
     with scenarios {
   input = "switch 1 2 3\nlink 1 2\nlink 2 3 loss 100"
   with_tool(() => {
-    result = run_command("- --loss 0 --repeat 0 --delay 1", input: input)
+    result = run_command("- {faultless}", input: input)
     expect result.exit_code == 1 and result.stdout == """
 
       switch  root  cost  via
@@ -686,7 +677,8 @@ test "a needed link that loses everything is named, in place of advice about tim
   })
 }
 
-test "that's a link that's needed after the last event, by its name in the table" with scenarios {
+test "the dead link that's named is one needed after the last event, as the table names it"
+    with scenarios {
   input = """
     switch 1 2 3
     link 1 3 cost 19 loss 100
@@ -696,7 +688,7 @@ test "that's a link that's needed after the last event, by its name in the table
     at 100 cut 1 2 cable 1
     """
   with_tool(() => {
-    result = run_command("- --loss 0 --repeat 0 --delay 1", input: input)
+    result = run_command("- {faultless}", input: input)
     expect result.exit_code == 1 and result.stdout == """
       tick 4: the tree is complete
       tick 100: link 1-2 is cut
@@ -751,7 +743,7 @@ test "a trace follows the loss of the root, and its return" with scenarios {
     at 60 restart 1
     """
   with_tool(() => {
-    result = run_command("- --trace {faultless}", input: input)
+    result = run_command("- --trace {faultless} --timeout 10", input: input)
     expect result.exit_code == 0 and result.stdout == """
       tick 2: switch 2 takes 1 as root
       tick 2: switch 3 takes 1 as root
@@ -854,7 +846,7 @@ test "ties hold with the largest numbers, in a layout with mixed line endings" w
     + "link 9223372036854775807 5\n"
     + "link 7 7\n"
   with_tool(() => {
-    result = run_command("- --loss 0 --repeat 0 --delay 1", input: input)
+    result = run_command("- {faultless}", input: input)
     expect result.exit_code == 0 and result.stdout == """
       tick 5: the tree is complete
 
@@ -889,7 +881,7 @@ test "events happen in order of time, and at the same tick in the file's order" 
     at 20 crash 1
     """
   with_tool(() => {
-    result = run_command("- --loss 0 --repeat 0 --delay 1", input: input)
+    result = run_command("- {faultless}", input: input)
     expect result.exit_code == 0 and result.stdout == """
       tick 4: the tree is complete
       tick 10: switch 1 crashes
@@ -921,7 +913,7 @@ test "of several links that lose everything, the first that's needed is named" w
     link 1 2 loss 100
     """
   with_tool(() => {
-    result = run_command("- --loss 0 --repeat 0 --delay 1", input: input)
+    result = run_command("- {faultless}", input: input)
     expect result.exit_code == 1 and result.stdout == """
 
       switch  root  cost  via
