@@ -6,10 +6,10 @@ const farm: Str = embed "../layouts/farm.txt"
 const farm_report: Str = embed "../test/farm.out"
 
 // Every message arrives once, at the next tick.
-const faultless = "--loss 0 --repeat 0 --delay 1"
+pub const faultless = "--loss 0 --repeat 0 --delay 1"
 
 // Five switches in a ring, with a costly spare link across it.
-const ring = """
+pub const ring = """
   switch 1 2 3 4 5
   link 1 2 cost 4
   link 2 3 cost 4
@@ -21,7 +21,7 @@ const ring = """
   """
 
 // Gives a loss to every link of the ring, or only to those that are named by their ends.
-fn ring_with_loss(loss: Percent, only_on: List<Text> = []) -> Text {
+pub fn ring_with_loss(loss: Percent, only_on: List<Text> = []) -> Text {
   var text = ""
   for line in ring.lines() {
     is_named = only_on.any(ends => line.starts_with("link {ends} "))
@@ -32,7 +32,7 @@ fn ring_with_loss(loss: Percent, only_on: List<Text> = []) -> Text {
   text
 }
 
-fn with_tool(scene: fn()) {
+pub fn with_tool(scene: fn()) {
   scenarios.run(main, autostart: false, files: [("farm", farm)], scene)
 }
 
@@ -155,183 +155,11 @@ test "a network whose tree wouldn't last exits with 1, and is advised to change 
   })
 }
 
-fn refusal(message: Str) -> CommandResult {
-  CommandResult { exit_code: 2, stderr: "linktree: {message}\n" }
-}
-
-test "bad input exits with 2" with scenarios {
-  with_tool(() => {
-    expect run_command("x") == refusal("\"x\": no such file or folder")
-    expect run_command("farm --loss 101") == refusal("--loss must be 0 to 100 (see --help)")
-    expect run_command("-", input: "switch 1\nlink 1 2")
-      == refusal("line 2: no earlier line declares switch 2")
-    scenarios.write_file("binary", [u8(0xff)])
-    expect run_command("binary") == refusal("the layout isn't UTF-8 text")
-  })
-}
-
 test "a reader that goes away ends the tool with 141" with scenarios {
   with_tool(() => {
     process = start_command(each("farm", "farm --survey"))
     process.close_output()
     expect process.wait_for_exit(1m) == 141
-  })
-}
-
-test "a survey lists the worst failures first, and exits with 4 if one cuts off a switch"
-    with scenarios {
-  input = "switch 1 2 3 4 5 6\nlink 1 2\nlink 2 3\nlink 3 4\nlink 4 1\nlink 3 5\nlink 5 6"
-  with_tool(() => {
-    result = run_command("- --survey {faultless}", input: input)
-    expect result.exit_code == 4 and result.stdout == """
-      Settled at tick 7, as one tree.
-      Each failure is tried alone, at tick 70.
-
-      failure  interrupted  outage  cut off
-      crash 3            0       0  5 6
-      cut 3 5            0       0  5 6
-      crash 5            0       0  6
-      cut 5 6            0       0  6
-      crash 1            4      64  -
-      cut 1 2            4      61  -
-      crash 2            3      60  -
-      cut 2 3            3      60  -
-      cut 4 1            1      59  -
-      crash 4            0       0  -
-      crash 6            0       0  -
-      cut 3 4            0       0  -
-
-      Failures: 12 tried, 4 cut off a switch, 0 not settled.
-
-      """
-  })
-}
-
-test "a survey exits with 0 if the site survives every failure" with scenarios {
-  input = ring
-  with_tool(() => {
-    result = run_command("- --survey --seed 7", input: input)
-    expect result.exit_code == 0 and result.stdout == """
-      Settled at tick 16, as one tree.
-      Each failure is tried alone, at tick 83.
-
-      failure  interrupted  outage  cut off
-      crash 1            3      72  -
-      crash 2            1      70  -
-      cut 1 2            2      70  -
-      cut 5 1            2      66  -
-      crash 5            1      61  -
-      cut 4 5            1      61  -
-      cut 2 3            1      60  -
-      crash 3            0       0  -
-      crash 4            0       0  -
-      cut 3 4            0       0  -
-      cut 2 5            0       0  -
-
-      Failures: 11 tried, 0 cut off a switch, 0 not settled.
-
-      """
-  })
-}
-
-test "a survey begins after the layout's events, and leaves out what has already failed"
-    with scenarios {
-  with_tool(() => {
-    result = run_command("farm --survey")
-    expect result.exit_code == 4 and result.stdout == """
-      Settled at tick 573, as one tree.
-      Each failure is tried alone, at tick 640.
-
-      failure  interrupted  outage  cut off
-      crash 2            0       0  4 5
-      cut 2 5            0       0  4 5
-      crash 5            0       0  4
-      cut 2 3            0       0  3
-      cut 4 5            0       0  4
-      crash 3            0       0  -
-      crash 4            0       0  -
-
-      Failures: 7 tried, 5 cut off a switch, 0 not settled.
-
-      """
-  })
-}
-
-test "a survey names cables as the layout does, and switches in rising order" with scenarios {
-  input = """
-    switch 30 10 20 9 40
-    link 10 9
-    link 9 30 cost 2
-    link 30 9
-    link 30 40
-    link 9 20
-    link 20 20
-    """
-  with_tool(() => {
-    result = run_command("- --survey {faultless} --timeout 10", input: input)
-    expect result.exit_code == 4 and result.stdout == """
-      Settled at tick 5, as one tree.
-      Each failure is tried alone, at tick 18.
-
-      failure           interrupted  outage  cut off
-      crash 9                     0       0  20 30 40
-      crash 30                    0       0  40
-      cut 10 9                    0       0  10
-      cut 30 40                   0       0  40
-      cut 9 20                    0       0  20
-      cut 30 9 cable 2            2      11  -
-      crash 10                    0       0  -
-      crash 20                    0       0  -
-      crash 40                    0       0  -
-      cut 9 30 cable 1            0       0  -
-      cut 20 20                   0       0  -
-
-      Failures: 11 tried, 5 cut off a switch, 0 not settled.
-
-      """
-  })
-}
-
-test "a survey of separate trees exits with 4, though nothing is cut off" with scenarios {
-  input = "switch 1 2 3 7 8\nlink 1 2\nlink 2 3\nlink 3 1\nlink 7 8\nlink 7 8"
-  with_tool(() => {
-    result = run_command("- --survey {faultless}", input: input)
-    expect result.exit_code == 4 and result.stdout == """
-      Settled at tick 4, as 2 separate trees.
-      Each failure is tried alone, at tick 67.
-
-      failure          interrupted  outage  cut off
-      crash 1                    1      64  -
-      cut 1 2                    1      59  -
-      cut 3 1                    1      59  -
-      cut 7 8 cable 1            1      59  -
-      crash 2                    0       0  -
-      crash 3                    0       0  -
-      crash 7                    0       0  -
-      crash 8                    0       0  -
-      cut 2 3                    0       0  -
-      cut 7 8 cable 2            0       0  -
-
-      Failures: 10 tried, 0 cut off a switch, 0 not settled.
-
-      """
-  })
-}
-
-test "a survey with every switch down has nothing to try, and exits with 4" with scenarios {
-  input = "switch 1\nat 5 crash 1"
-  with_tool(() => {
-    expect run_command("- {faultless} --timeout 10", input: input).exit_code == 0
-    result = run_command("- --survey {faultless} --timeout 10", input: input)
-    expect result.exit_code == 4 and result.stdout == """
-      Every switch is down.
-      Each failure is tried alone, at tick 18.
-
-      failure  interrupted  outage  cut off
-
-      Failures: 0 tried, 0 cut off a switch, 0 not settled.
-
-      """
   })
 }
 
@@ -361,23 +189,6 @@ test "a trial that doesn't settle makes the exit code 1, whatever the others cut
   var found = survey.run(plan, clean) else panic("it didn't settle")
   found.trials[found.trials.size - 1].recovery = none
   expect survey_exit_code(found) == 1
-}
-
-test "a survey is refused with a trace or with random crashes" with scenarios {
-  with_tool(() => {
-    expect run_command("farm --survey --trace")
-      == refusal("--survey can't be used with --trace (see --help)")
-    expect run_command("farm --survey --crashes 1")
-      == refusal("--survey can't be used with --crashes above 0 (see --help)")
-    expect run_command("farm --survey --crashes 0") == run_command("farm --survey")
-  })
-}
-
-test "a survey is refused if no tick is left to try its failures at" with scenarios {
-  with_tool(() => {
-    expect run_command("- --survey", input: "switch 1 2\nlink 1 2\nat 4294967295 cut 1 2")
-      == refusal("--survey would try its failures past tick 4294967295")
-  })
 }
 
 test "a link's own loss lasts through cuts, mends and crashes" with scenarios {
@@ -566,16 +377,6 @@ test "a link's own loss applies in a survey" with scenarios {
       Failures: 11 tried, 0 cut off a switch, 0 not settled.
 
       """
-  })
-}
-
-test "a bad loss is refused, by its line" with scenarios {
-  start = "switch 1 2 3\nlink 1 2 loss 5\n"
-  with_tool(() => {
-    expect run_command("-", input: "{start}link 2 3 cost 19 loss 101\n")
-      == refusal("line 3: `101` isn't a loss from 0 to 100")
-    expect run_command("-", input: "{start}link 2 3 loss 30 cost 19\n")
-      == refusal("line 3: expected `link ID ID [cost N] [loss P]`")
   })
 }
 
@@ -931,26 +732,5 @@ test "of several links that lose everything, the first that's needed is named" w
       NOT SETTLED after 620 ticks, so the tables show only the last moment. Link 8-7 cable 2 loses every message, so no timer can help.
 
       """
-  })
-}
-
-test "a link's cost is refused without the word `cost`" with scenarios {
-  with_tool(() => {
-    expect run_command("-", input: "switch 1 2\nlink 1 2 5\n")
-      == refusal("line 2: expected `switch ID...`, `link ID ID [cost N]` or `at TICK ...`")
-  })
-}
-
-test "a cut is refused if it doesn't say which of several cables it means" with scenarios {
-  with_tool(() => {
-    expect run_command("-", input: "switch 1 2\nlink 1 2\nlink 2 1\nat 5 cut 1 2\n")
-      == refusal("line 4: pick a link between 1 and 2 with `cable N`, from 1 to 2")
-  })
-}
-
-test "random crashes are refused if they could run past the last tick" with scenarios {
-  with_tool(() => {
-    expect run_command("- --crashes 1", input: "switch 1 2\nlink 1 2\nat 4294967056 restart 1\n")
-      == refusal("--crashes 1 with --timeout 60 could run past tick 4294967295")
   })
 }
