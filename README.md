@@ -98,6 +98,9 @@ A layout has one statement on each line, and names only what earlier lines have 
     at 500 cut 2 3 cable 2      # `cable N` is only needed where there are several
     at 700 mend 2 3 cable 2
 
+A link's *cost* steers the switches away from it, since each takes the path whose costs add up to the
+least. A tie goes to the neighbor with the lowest identifier, and then to the first link in the layout.
+
 A `link` line may end with `loss P`, after its cost if it has one. P is a whole number from 0 to 100.
 It's the percent of that link's messages that are lost, in each direction, and it takes the place of
 `--loss` there, whether it's higher or lower. Each cable has its own, and keeps it through cuts, mends
