@@ -104,7 +104,7 @@ fn expect_ends_on_time(plan: Layout, conditions: Conditions) {
   per_switch = if would_last { 4 * (conditions.delay + conditions.timeout) } else { 0 }
   last_event_at = plan.events.last()?.tick else 0
   deadline = last_event_at + 10 * settling + plan.ids.size * per_switch
-  var since = last_event_at, end: Int? = none
+  var since = max(last_event_at, 1), end: Int? = none  // The first tick is 1.
   replay(plan, conditions, deadline + settling, (tick, network) => {
     is_complete = tree.is_complete(network)
     if not is_complete { since = max(since, tick + 1) }
@@ -134,6 +134,12 @@ test "a tree that's complete at the deadline is given its time" {
     run(plan, Conditions { ..clean, hello: 100 }, (tick, change) => changes.push((tick, change)))
   expect changes.last_items(2) == [(117, :tree_complete), (125, :tree_broken)]
   expect outcome.verdict is :gave_up and outcome.ticks == 125
+}
+
+test "a tree that's complete from the start stands for a settling time after the first tick" {
+  plan = layout.parse("switch 0\nlink 0 0 cost 2")
+  expect run(plan, clean).ticks == 1 + 12
+  expect_ends_on_time(plan, clean)
 }
 
 test "whatever the losses and the timers, a run ends at rest or at its deadline" (seed: u32) {
